@@ -1,0 +1,3 @@
+// Sorts one subject's events into episodes, by a table of rules.
+
+pub module

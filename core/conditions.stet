@@ -1,0 +1,68 @@
+// The tests that a rule makes of a new event, and of an episode's first and latest events.
+import ./events { Event }
+
+// The kind of one of the three events, or its attribute of the given name.
+pub type Field = new_kind | first_kind | latest_kind | new(Text) | first(Text) | latest(Text)
+
+// The event of an episode that a time is measured from.
+pub type Anchor = first | latest
+
+// A condition on an attribute that's missing never holds. Otherwise two repairs that name no part
+// would count as repairs of the same part.
+pub type Condition =
+  | one_of(Field, List<Text>)
+  | none_of(Field, List<Text>)
+  | same(Field, Field)
+  | different(Field, Field)
+  | within(Duration, Anchor)  // The new event is at most this long after the anchor.
+  | beyond(Duration, Anchor)  // It's more than this long after.
+
+// The events that a condition looks at.
+pub data Compared { new: read Event, first: read Event, latest: read Event }
+
+pub fn Compared.value(self, field: Field) -> Str? {
+  from self
+
+  match field {
+    :new_kind => @new.kind
+    :first_kind => @first.kind
+    :latest_kind => @latest.kind
+    :new(name) => try @new.attributes.get(name)
+    :first(name) => try @first.attributes.get(name)
+    :latest(name) => try @latest.attributes.get(name)
+  }
+}
+
+pub fn Compared.time_since(self, anchor: Anchor) -> Duration {
+  match anchor {
+    :first => @new.at - @first.at
+    :latest => @new.at - @latest.at
+  }
+}
+
+pub fn Compared.meets(self, condition: Condition) -> Bool {
+  match condition {
+    :one_of(field, values) => @value(field) is some(value) and values.any(each => each == value)
+    :none_of(field, values) => @value(field) is some(value) and values.all(each => each != value)
+    :same(a, b) => @value(a) is some(left) and @value(b) is some(right) and left == right
+    :different(a, b) => @value(a) is some(left) and @value(b) is some(right) and left != right
+    :within(limit, anchor) => @time_since(anchor) <= limit
+    :beyond(limit, anchor) => @time_since(anchor) > limit
+  }
+}
+
+// Whether the condition looks at an episode, and not just at the new event.
+pub fn Condition.needs_episode(self) -> Bool {
+  match self {
+    :one_of(field, _) | :none_of(field, _) => field.needs_episode()
+    :same(a, b) | :different(a, b) => a.needs_episode() or b.needs_episode()
+    :within(_, _) | :beyond(_, _) => true
+  }
+}
+
+fn Field.needs_episode(self) -> Bool {
+  match self {
+    :new_kind | :new(_) => false
+    :first_kind | :latest_kind | :first(_) | :latest(_) => true
+  }
+}

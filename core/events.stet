@@ -1,0 +1,24 @@
+// Events, and the one order that they're processed in.
+
+// Something that happened to a subject. No two events of a subject share an id.
+pub data Event {
+  id: Text,
+  at: Moment,
+  kind: Text,
+  attributes: Map<Text, Text> = Map(),
+  // Orders events that have the same time, lowest first. Their ids settle any tie that's left.
+  sequence: Int = 0,
+}
+
+pub fn Event.new(id: Str, at: Moment, kind: Str, attributes: [(Str, Str)] = []) -> Event {
+  var event = Event { id, at, kind }
+  for (name, value) in attributes { event.attributes[name] = value }
+  event
+}
+
+// Arrival plays no part in the order, or a late event could group differently from a punctual one.
+pub fn Event.is_before(self, other: Event) -> Bool {
+  if @at != other.at { return @at < other.at }
+  if @sequence != other.sequence { return @sequence < other.sequence }
+  @id < other.id
+}

@@ -1,0 +1,103 @@
+// The user's table of rules, and the mistakes that it's refused for.
+import ./conditions { Condition }
+
+// What continuing an episode does to its window.
+pub type Window =
+  | keeps
+  | extends(Duration)  // It stays open for at least this long after the event.
+  | closes             // It closes with this event, as when a ticket is resolved.
+
+// What a rule does with an event. `open_for` is the length of the window that begins at the event,
+// and `closed_within` is how long ago the episode may have closed.
+pub type Action =
+  // Begins an episode. If the rule's conditions look at an episode, an open one has to meet them,
+  // and is left as it is.
+  | starts(open_for: Duration)
+  // Joins an open episode.
+  | continues(Window)
+  // Joins a closed episode, and opens it again.
+  | reopens(closed_within: Duration, open_for: Duration)
+  // Ends an episode for good, and begins one in its place. With none, only an open one will do.
+  | replaces(closed_within: Duration?, open_for: Duration)
+
+pub data Rule {
+  name: Text,
+  action: Action,
+  // All of these have to hold.
+  when: List<Condition> = [],
+  // The most events that an episode may have once the event has joined it.
+  max_events: Size? = none,
+  // The most events that this rule may add to one episode.
+  max_uses: Size? = none,
+}
+
+// A table that has been checked. Copies share the list, so each subject can have one.
+pub type Rules {
+  pub readonly list: Frozen<List<Rule>>,
+  // The window of an episode that starts because no rule applied.
+  pub readonly default_window: Duration,
+}
+
+pub type InvalidRules =
+  | repeated_name(Text)  // An explanation couldn't say which of the two it meant.
+  | negative_duration(rule: Text)
+  | negative_default_window
+  | limit_without_joining(rule: Text)  // The limit would never limit anything.
+
+InvalidRules is Shown {
+  fn text(self) -> Text {
+    match self {
+      :repeated_name(name) => "two rules are named \"{name}\""
+      :negative_duration(name) => "rule \"{name}\" has a negative duration"
+      :negative_default_window => "the default window is negative"
+      :limit_without_joining(name) => "rule \"{name}\" has a count limit, but joins no episode"
+    }
+  }
+}
+
+// Earlier rules win. An event that no rule applies to starts an episode with the default window.
+pub fn Rules.new(take list: List<Rule>, default_window: Duration) -> Rules fails InvalidRules {
+  if default_window < 0s { fail :negative_default_window }
+  var names = Set<Text>()
+  for rule in list {
+    if names.has(rule.name) { fail :repeated_name(rule.name) }
+    names.add(rule.name)
+    if rule.has_negative_duration() { fail :negative_duration(rule.name) }
+    has_limit = rule.max_events is not none or rule.max_uses is not none
+    if has_limit and not rule.action.joins() { fail :limit_without_joining(rule.name) }
+  }
+
+  Rules { list: Frozen.of(list), default_window }
+}
+
+fn Rule.has_negative_duration(self) -> Bool {
+  (@action.open_for() else 0s) < 0s
+    or (@action.closed_within() else 0s) < 0s
+    or @when.any(condition => condition is :within(limit, _) | :beyond(limit, _) and limit < 0s)
+}
+
+// Whether the event becomes part of an episode that's already there.
+pub fn Action.joins(self) -> Bool {
+  match self {
+    :continues(_) | :reopens(_, _) => true
+    :starts(_) | :replaces(_, _) => false
+  }
+}
+
+// How long the action holds an episode open after the event, if it does.
+pub fn Action.open_for(self) -> Duration? {
+  match self {
+    :starts(length) | :reopens(_, length) | :replaces(_, length) => length
+    :continues(:extends(length)) => length
+    :continues(:keeps) | :continues(:closes) => none
+  }
+}
+
+// How long after an episode has closed the action can still take it, if it can at all.
+pub fn Action.closed_within(self) -> Duration? {
+  match self {
+    :reopens(limit, _) => limit
+    :replaces(limit, _) => limit
+    :starts(_) | :continues(_) => none
+  }
+}

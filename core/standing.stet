@@ -1,0 +1,55 @@
+// What one rule makes of one episode: whether it can take it, and what's left if it does.
+import ./conditions { Compared }
+import ./rules { Rule }
+
+// All that the rules need to know of an episode, as it stood after one of its events.
+pub data Standing {
+  // The position of its first event in the history.
+  first: Size,
+  size: Size,
+  // How many events each rule with a `max_uses` has added to it, by the rule's position.
+  uses: Map<Size, Size> = Map(),
+  // The last instant of its window.
+  open_until: Moment,
+  // Whether an event closed it. Other events of that same instant then find it closed too.
+  was_closed: Bool = false,
+}
+
+// Why a rule can't take an episode.
+pub type Obstacle = unmet(condition: Size) | closed | still_open | closed_too_long | full | used_up
+
+pub fn Standing.is_open_at(self, at: Moment) -> Bool { not @was_closed and at <= @open_until }
+
+pub fn Standing.uses_of(self, rule_index: Size) -> Size { @uses.get(rule_index) else 0 }
+
+// Returns the first thing that keeps the rule from taking this episode, or none if it can.
+pub fn Standing.obstacle(self, rule: Rule, rule_index: Size, compared: Compared) -> Obstacle? {
+  if rule.when.find_where(condition => not compared.meets(condition)) is some(index) {
+    return :unmet(index)
+  }
+
+  if @is_open_at(compared.new.at) {
+    if rule.action is :reopens(_, _) { return :still_open }
+  } else {
+    limit = rule.action.closed_within() else return :closed
+    if compared.new.at - @open_until > limit { return :closed_too_long }
+  }
+
+  if rule.max_events is some(limit) and @size >= limit { return :full }
+  if rule.max_uses is some(limit) and @uses_of(rule_index) >= limit { return :used_up }
+  none
+}
+
+// The standing once a rule that continues or reopens the episode has added an event to it.
+pub fn Standing.joined(self, rule: Rule, rule_index: Size, at: Moment) -> Standing {
+  var next = Standing { ..self, size: @size + 1, was_closed: rule.action is :continues(:closes) }
+  if rule.max_uses is not none { next.uses[rule_index] = @uses_of(rule_index) + 1 }
+
+  if next.was_closed {
+    next.open_until = at
+  } else if rule.action.open_for() is some(length) {
+    next.open_until = max(@open_until, at + length)
+  }
+
+  next
+}

@@ -1,5 +1,6 @@
 // The user's table of rules, and the mistakes that it's refused for.
-import ./conditions { Condition }
+import ./conditions { Compared, Condition }
+import ./events { Event }
 
 // What continuing an episode does to its window.
 pub type Window =
@@ -74,6 +75,20 @@ fn Rule.has_negative_duration(self) -> Bool {
   (@action.open_for() else 0s) < 0s
     or (@action.closed_within() else 0s) < 0s
     or @when.any(condition => condition is :within(limit, _) | :beyond(limit, _) and limit < 0s)
+}
+
+// Whether the event meets those of the rule's conditions that look at no episode.
+pub fn Rule.suits(self, event: Event) -> Bool { @unsuited_by(event) is none }
+
+// The position of the first such condition that the event doesn't meet.
+pub fn Rule.unsuited_by(self, event: Event) -> Size? {
+  alone = Compared { new: event, first: event, latest: event }
+  @when.find_where(condition => not condition.needs_episode() and not alone.meets(condition))
+}
+
+// Whether the rule applies only by way of some episode. One that starts an episode needn't.
+pub fn Rule.needs_episode(self) -> Bool {
+  @action is not :starts(_) or @when.any(condition => condition.needs_episode())
 }
 
 // Whether the event becomes part of an episode that's already there.

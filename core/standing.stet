@@ -18,6 +18,10 @@ pub data Standing {
 // Why a rule can't take an episode.
 pub type Obstacle = unmet(condition: Size) | closed | still_open | closed_too_long | full | used_up
 
+pub fn Standing.begun(first: Size, open_until: Moment) -> Standing {
+  Standing { first, size: 1, open_until }
+}
+
 pub fn Standing.is_open_at(self, at: Moment) -> Bool { not @was_closed and at <= @open_until }
 
 pub fn Standing.uses_of(self, rule_index: Size) -> Size { @uses.get(rule_index) else 0 }

@@ -1,0 +1,85 @@
+// A subject's events in time order, each with the decision that placed it.
+//
+// An entry depends only on those before it, and never changes once it's made. An episode is known
+// by its *head*, which is the position of its latest entry, so a higher head is a more recent one.
+import ./conditions { Compared }
+import ./events { Event }
+import ./rules { Rules }
+import ./standing { Obstacle, Standing }
+
+// The rule that applied, and the head of the episode that it applied to, if it needed one.
+pub data Choice { rule: Size, head: Size? }
+
+pub data Entry {
+  event: Event,
+  // This is none if no rule applied.
+  choice: Choice?,
+  // The head of the episode that the event joined or replaced, which is then a head no longer.
+  supersedes: Size?,
+  // The event's own episode, as the event left it.
+  standing: Standing,
+}
+
+pub type Timeline {
+  pub readonly rules: Rules,
+  pub readonly entries: List<Entry>,
+  // The heads that the next event is compared with, in rising order.
+  heads: List<Size>,
+}
+
+pub fn Timeline.new(take rules: Rules) -> Timeline { Timeline { rules, entries: [], heads: [] } }
+
+// Places an event that comes after all the others.
+pub fn Timeline.push(edit self, take event: Event) {
+  require if @entries.last() is some(last) { last.event.is_before(event) }
+
+  choice = choose(@rules, @entries, @heads, event)
+  entry = entry_for(@rules, @entries, choice, event)
+  @heads.retain(head => entry.supersedes != head)
+  @heads.push(@entries.size)
+  @entries.push(entry)
+}
+
+// Rule order decides first, and recency second.
+fn choose(rules: Rules, entries: [Entry], heads: [Size], event: Event) -> Choice? {
+  for index, rule in rules.list.value {
+    if not rule.suits(event) { continue }
+    if not rule.needs_episode() { return Choice { rule: index, head: none } }
+    for head in reverse heads {
+      if obstacle(rules, entries, index, head, event) is none {
+        return Choice { rule: index, head }
+      }
+    }
+  }
+
+  none
+}
+
+// Why a rule can't give the event to the episode with this head, or none if it can.
+pub fn obstacle(rules: Rules, entries: [Entry], rule: Size, head: Size, event: Event) -> Obstacle? {
+  entries[head].standing.obstacle(rules.list.value[rule], rule, compared(entries, head, event))
+}
+
+pub fn compared(entries: [Entry], head: Size, event: Event) -> Compared {
+  latest = entries[head]
+  Compared { new: event, first: entries[latest.standing.first].event, latest: latest.event }
+}
+
+fn entry_for(rules: Rules, entries: [Entry], choice: Choice?, take event: Event) -> Entry {
+  some(chosen) = choice else {
+    standing = Standing.begun(entries.size, event.at + rules.default_window)
+    return Entry { event, choice, supersedes: none, standing }
+  }
+
+  rule = rules.list.value[chosen.rule]
+  standing = match rule.action {
+    :starts(length) | :replaces(_, length) => Standing.begun(entries.size, event.at + length)
+    :continues(_) | :reopens(_, _) => {
+      head = chosen.head else panic("a rule that joins needs an episode")
+      entries[head].standing.joined(rule, chosen.rule, event.at)
+    }
+  }
+
+  supersedes = if rule.action is :starts(_) { none } else { chosen.head }
+  Entry { event, choice, supersedes, standing }
+}

@@ -4,7 +4,9 @@ pub module
 
 import ./core/conditions
 import ./core/events
+import ./core/grouping
 import ./core/rules
+import ./core/timeline { Timeline }
 
 pub type Event = events.Event
 
@@ -17,3 +19,75 @@ pub type Action = rules.Action
 pub type Window = rules.Window
 pub type Rules = rules.Rules
 pub type InvalidRules = rules.InvalidRules
+
+pub type Episode = grouping.Episode
+pub type Ending = grouping.Ending
+pub type Placement = grouping.Placement
+pub type Outcome = grouping.Outcome
+
+// The events of one subject, such as a travel card or a machine, and the episodes that they form.
+pub type History {
+  timeline: Timeline,
+  // A late event shifts the positions of others, so an event is found by its place in the order.
+  stamps: Map<Text, Stamp>,
+}
+
+data Stamp { at: Moment, sequence: Int }
+
+// Two events that differ have the same id. Keeping either would make the grouping depend on which
+// of them arrived first.
+pub data Conflict { id: Text }
+
+Conflict is Shown {
+  fn text(self) -> Text { "two different events have the id \"{@id}\"" }
+}
+
+pub fn History.new(take table: Rules) -> History {
+  History { timeline: Timeline.new(table), stamps: Map() }
+}
+
+// Groups a whole history, given in any order. An event that's repeated exactly counts once.
+pub fn History.of(take table: Rules, take all: List<Event>) -> History fails Conflict {
+  var history = History.new(table), sorted = all
+  sorted.sort_with((a, b) => a.is_before(b))
+  for event in take sorted {
+    if history.is_repeat(event) { continue }
+    history.stamps[event.id] = Stamp { at: event.at, sequence: event.sequence }
+    history.timeline.push(event)
+  }
+
+  history
+}
+
+// The number of events.
+pub fn History.size(self) -> Size { @timeline.entries.size }
+
+pub fn History.event(self, id: Str) -> read Event? {
+  from self
+
+  @timeline.entries[try @position_of(id)].event
+}
+
+// Where an event is now, or none if there's no such event.
+pub fn History.placement(self, id: Str) -> Placement? {
+  grouping.placement(@timeline, try @position_of(id))
+}
+
+// Every event's placement, in time order.
+pub fn History.placements(self) -> List<Placement> {
+  List.filled_by(@size(), position => grouping.placement(@timeline, position))
+}
+
+// Every episode, in the order that they began.
+pub fn History.episodes(self) -> List<Episode> { grouping.episodes_from(@timeline, 0) }
+
+fn History.is_repeat(self, event: Event) -> Bool fails Conflict {
+  known = @event(event.id) else return false
+  if known != event { fail Conflict { id: event.id } }
+  true
+}
+
+fn History.position_of(self, id: Str) -> Size? {
+  stamp = try @stamps.get(id)
+  @timeline.position_for(Event { id, at: stamp.at, sequence: stamp.sequence, kind: "" })
+}

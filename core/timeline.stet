@@ -29,6 +29,11 @@ pub type Timeline {
 
 pub fn Timeline.new(take rules: Rules) -> Timeline { Timeline { rules, entries: [], heads: [] } }
 
+// The number of entries that come before this event.
+pub fn Timeline.position_for(self, event: Event) -> Size {
+  @entries.partition_point(entry => entry.event.is_before(event))
+}
+
 // Places an event that comes after all the others.
 pub fn Timeline.push(edit self, take event: Event) {
   require if @entries.last() is some(last) { last.event.is_before(event) }

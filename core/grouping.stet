@@ -1,0 +1,87 @@
+// A timeline as its user sees it: episodes and placements, which name events by their ids.
+import ./timeline { Timeline }
+
+pub type Outcome = started | continued | reopened | replaced(episode: Text)
+
+// Where an event went, and by which rule.
+pub data Placement {
+  event: Text,
+  episode: Text,
+  outcome: Outcome,
+  // This is none if no rule applied, so that the event started an episode by default.
+  rule: Text?,
+}
+
+pub type Ending =
+  | lapses  // It's open until its window runs out, which may have happened already.
+  | closed  // Its latest event closed it.
+  | replaced(by: Text)
+
+pub data Episode {
+  // The id of its first event, so that an episode's name doesn't depend on the order of arrival.
+  id: Text,
+  // The ids of its events, in time order.
+  events: List<Text>,
+  // The last instant of its window. Being replaced ends an episode without changing this.
+  open_until: Moment,
+  ending: Ending,
+  replaces: Text?,
+}
+
+pub fn placement(timeline: Timeline, position: Size) -> Placement {
+  entry = timeline.entries[position]
+  episode = episode_id(timeline, position)
+  some(choice) = entry.choice
+    else return Placement { event: entry.event.id, episode, outcome: :started, rule: none }
+
+  rule = timeline.rules.list.value[choice.rule]
+  outcome: Outcome = match rule.action {
+    :starts(_) => :started
+    :continues(_) => :continued
+    :reopens(_, _) => :reopened
+    :replaces(_, _) => {
+      :replaced(episode_id(timeline, entry.supersedes else panic("it replaced an episode")))
+    }
+  }
+
+  Placement { event: entry.event.id, episode, outcome, rule: rule.name }
+}
+
+// The id of the episode that the event at this position is in.
+pub fn episode_id(timeline: Timeline, position: Size) -> Text {
+  timeline.entries[timeline.entries[position].standing.first].event.id
+}
+
+// The episodes that the events from `start` on began, joined or replaced, in the order that they
+// first did so. Each lists only those of its events.
+pub fn episodes_from(timeline: Timeline, start: Size) -> List<Episode> {
+  var found = Map<Size, Episode>()
+  for position in start..timeline.entries.size {
+    entry = timeline.entries[position]
+    first = entry.standing.first
+    if first == position and entry.supersedes is some(head) {
+      replaced = timeline.entries[head].standing.first
+      edit earlier = found.get_or_insert_by(replaced, () => outline(timeline, head))
+      earlier.ending = :replaced(entry.event.id)
+    }
+
+    edit episode = found.get_or_insert_by(first, () => outline(timeline, position))
+    episode.events.push(entry.event.id)
+    episode.open_until = entry.standing.open_until
+    episode.ending = if entry.standing.was_closed { :closed } else { :lapses }
+  }
+
+  found.values()
+}
+
+// An episode as the event at this position left it, without its list of events.
+fn outline(timeline: Timeline, position: Size) -> Episode {
+  standing = timeline.entries[position].standing
+  Episode {
+    id: episode_id(timeline, position),
+    events: [],
+    open_until: standing.open_until,
+    ending: if standing.was_closed { :closed } else { :lapses },
+    replaces: timeline.entries[standing.first].supersedes.map(head => episode_id(timeline, head)),
+  }
+}

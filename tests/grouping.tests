@@ -1,5 +1,7 @@
-import episodes { Conflict, Episode, Event, History, Placement }
+import episodes { Conflict, Episode, Event, History, Placement, Rule, Rules }
+import ./model
 import ./tickets { hour, message, ticket_rules }
+import ./worlds { World }
 
 fn one_of_each() -> History {
   History.of(ticket_rules(), [
@@ -56,4 +58,35 @@ test "an exact repeat counts once, and another event with its id is refused" {
   other =
     each(message("a", 9, "mail"), message("a", 0, "mail", "bill"), Event { ..event, sequence: 1 })
   expect History.of(ticket_rules(), [event, other]) fails Conflict { id: "a" }
+}
+
+test "random histories are grouped as the model groups them" {
+  var outcomes = Map<Text, Int>()
+  for seed in 0..2000 {
+    world = World.new(seed)
+    history = History.of(world.rules(), world.events)
+    expected = world.expected(world.events.size)
+    expect (seed, history.placements()) == (seed, expected.placements)
+    expect history.episodes() == expected.episodes
+
+    for placement in expected.placements { outcomes.increment("{placement.outcome}".cut('(').0) }
+  }
+
+  // The comparison would show little if the rules seldom applied.
+  expect outcomes.size == 4 and outcomes.all((_, count) => count > 1000)
+}
+
+test "so are extreme times and durations" (list: List<Rule>, window: Duration, given: List<Event>) {
+  valid = list.filter(rule => is_valid(rule))
+  named = List.filled_by(valid.size, n => Rule { ..valid[n], name: "r{n}" })
+  events = List.filled_by(given.size, n => Event { ..given[n], id: "e{n}" })
+
+  history = History.of(Rules.new(named, window.abs()), events)
+  expected = model.group(named, window.abs(), events)
+  expect history.placements() == expected.placements and history.episodes() == expected.episodes
+}
+
+fn is_valid(rule: Rule) -> Bool {
+  _ = Rules.new([rule], 0s) catch _ { return false }
+  true
 }

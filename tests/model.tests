@@ -1,0 +1,138 @@
+// A slow, plain version of the package, written from the README's words. It shares only the
+// package's data types. It keeps every episode whole, lists every rule and episode that fit an
+// event, and picks the best of them.
+import episodes { Anchor, Condition, Episode, Event, Field, Outcome, Placement, Rule }
+
+pub data Grouped { episodes: List<Episode>, placements: List<Placement> }
+
+data Group { episode: Episode, members: List<Event>, joined_by: List<Text>, touched: Int }
+
+pub fn group(rules: [Rule], default_window: Duration, events: [Event]) -> Grouped {
+  var groups = List<Group>(), placements = List<Placement>()
+  for turn, event in events.sorted_by(event => (event.at, event.sequence, event.id[..])) {
+    best = options(rules, groups, event).min_by(option => (option.rule, -option.touched))
+    some(chosen) = best else {
+      groups.push(begin(event, turn, default_window, none))
+      placements.push(Placement {
+        event: event.id,
+        episode: event.id,
+        outcome: :started,
+        rule: none,
+      })
+
+      continue
+    }
+
+    rule = rules[chosen.rule]
+    var episode = event.id, outcome = Outcome.started
+    match rule.action {
+      :starts(length) => groups.push(begin(event, turn, length, none))
+      :replaces(_, length) => {
+        replaced = groups[chosen.group].episode.id
+        groups[chosen.group].episode.ending = :replaced(event.id)
+        groups.push(begin(event, turn, length, replaced))
+        outcome = :replaced(replaced)
+      }
+      :continues(_) | :reopens(_, _) => {
+        join(edit groups[chosen.group], rule, event, turn)
+        episode = groups[chosen.group].episode.id
+        outcome = if rule.action is :continues(_) { :continued } else { :reopened }
+      }
+    }
+
+    placements.push(Placement { event: event.id, episode, outcome, rule: rule.name })
+  }
+
+  Grouped { episodes: groups.map(each => each.episode), placements }
+}
+
+data Option { rule: Int, group: Int = -1, touched: Int = -1 }
+
+fn options(rules: [Rule], groups: [Group], event: Event) -> List<Option> {
+  var found = List<Option>()
+  for r, rule in rules {
+    if rule.action is :starts(_) and rule.when.all(condition => holds(condition, event, [])) {
+      found.push(Option { rule: r })
+    }
+
+    for g, each in groups {
+      if fits(rule, each, event) {
+        found.push(Option { rule: r, group: g, touched: each.touched })
+      }
+    }
+  }
+
+  found
+}
+
+fn fits(rule: Rule, candidate: Group, event: Event) -> Bool {
+  if candidate.episode.ending is :replaced(_) { return false }
+  overdue = event.at - candidate.episode.open_until
+  is_open = candidate.episode.ending is :lapses and overdue <= 0s
+  is_in_time = match rule.action {
+    :starts(_) | :continues(_) | :replaces(none, _) => is_open
+    :reopens(limit, _) => not is_open and overdue <= limit
+    :replaces(some(limit), _) => is_open or overdue <= limit
+  }
+
+  is_in_time
+    and rule.when.all(condition => holds(condition, event, candidate.members))
+    and candidate.members.size + 1 <= (rule.max_events else Int.max_value())
+    and candidate.joined_by.count(name => name == rule.name) + 1
+      <= (rule.max_uses else Int.max_value())
+}
+
+// With no members, a condition that looks at an episode doesn't hold.
+fn holds(condition: Condition, event: Event, members: [Event]) -> Bool {
+  match condition {
+    :one_of(field, values) => read_field(field, event, members) is some(v) and values.has(v)
+    :none_of(field, values) => read_field(field, event, members) is some(v) and not values.has(v)
+    :same(a, b) | :different(a, b) => {
+      left = read_field(a, event, members) else return false
+      right = read_field(b, event, members) else return false
+      (left == right) == (condition is :same(_, _))
+    }
+    :within(limit, anchor) => time_of(anchor, members) is some(at) and event.at - at <= limit
+    :beyond(limit, anchor) => time_of(anchor, members) is some(at) and event.at - at > limit
+  }
+}
+
+fn time_of(anchor: Anchor, members: [Event]) -> Moment? {
+  if anchor is :first { members.first()?.at } else { members.last()?.at }
+}
+
+fn read_field(field: Field, event: Event, members: [Event]) -> Text? {
+  match field {
+    :new_kind => event.kind
+    :first_kind => (try members.first()).kind
+    :latest_kind => (try members.last()).kind
+    :new(name) => event.attributes.get(name)
+    :first(name) => (try members.first()).attributes.get(name)
+    :latest(name) => (try members.last()).attributes.get(name)
+  }
+}
+
+fn begin(event: Event, turn: Int, length: Duration, take replaces: Text?) -> Group {
+  open_until = event.at + length
+  episode = Episode { id: event.id, events: [event.id], open_until, ending: :lapses, replaces }
+  Group { episode, members: [event], joined_by: [], touched: turn }
+}
+
+fn join(edit joined: Group, rule: Rule, event: Event, turn: Int) {
+  joined.members.push(event)
+  joined.joined_by.push(rule.name)
+  joined.touched = turn
+
+  edit episode = joined.episode
+  episode.events.push(event.id)
+  episode.ending = :lapses
+  match rule.action {
+    :reopens(_, length) => episode.open_until = event.at + length
+    :continues(:extends(length)) => episode.open_until = max(episode.open_until, event.at + length)
+    :continues(:closes) => {
+      episode.open_until = event.at
+      episode.ending = :closed
+    }
+    else => {}
+  }
+}

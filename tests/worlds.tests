@@ -1,0 +1,94 @@
+// Random tables and histories. They draw on few values, so that rules often apply, several episodes
+// compete, and events land on the same instant and on the very ends of windows.
+import episodes { Action, Anchor, Condition, Event, Field, Rule, Rules }
+import random { Rng }
+import ./model
+
+// The events are in their order of arrival.
+pub data World { list: List<Rule>, default_window: Duration, events: List<Event> }
+
+pub fn World.new(seed: Int) -> World {
+  var rng = random.new(seed), list = List<Rule>(), events = List<Event>()
+  for n in 0..rng.between(1, 6) { list.push(some_rule(edit rng, "r{n}")) }
+
+  minutes = rng.between(1, 80)
+  for n in 0..rng.below(25) { events.push(some_event(edit rng, "e{n}", minutes)) }
+
+  World { list, default_window: some_duration(edit rng), events }
+}
+
+pub fn World.rules(self) -> Rules { Rules.new(@list, @default_window) }
+
+// What the model makes of the first few events to arrive.
+pub fn World.expected(self, arrived: Size) -> model.Grouped {
+  model.group(@list, @default_window, @events[..arrived])
+}
+
+fn pick<T: Copy>(edit rng: Rng, choices: [T]) -> T { choices[rng.below(choices.size)] }
+
+fn some_value(edit rng: Rng) -> Text {
+  if rng.chance(0.5) { "a" } else { "b" }
+}
+
+fn some_duration(edit rng: Rng) -> Duration {
+  if rng.chance(0.03) { Duration.from_seconds(Int.max_value()) } else { 1m * rng.below(9) }
+}
+
+fn some_event(edit rng: Rng, id: Str, minutes: Int) -> Event {
+  at = Moment.epoch() + 1m * rng.below(minutes)
+  var event = Event { id, at, kind: some_value(edit rng), sequence: rng.below(2) }
+  for name in ["a", "b"] {
+    if rng.chance(0.85) { event.attributes[name] = some_value(edit rng) }
+  }
+
+  event
+}
+
+fn some_rule(edit rng: Rng, name: Str) -> Rule {
+  (length, limit) = (some_duration(edit rng), some_duration(edit rng))
+  actions: List<Action> = [
+    :starts(length),
+    :continues(:keeps),
+    :continues(:extends(length)),
+    :continues(:extends(length)),
+    :continues(:closes),
+    :reopens(limit, length),
+    :reopens(limit, length),
+    :replaces(none, length),
+    :replaces(limit, length),
+  ]
+
+  var rule = Rule { name, action: pick(edit rng, actions) }
+  for _ in 0..rng.below(3) { rule.when.push(some_condition(edit rng)) }
+  if rule.action is :continues(_) | :reopens(_, _) {
+    if rng.chance(0.3) { rule.max_events = rng.below(5) }
+    if rng.chance(0.3) { rule.max_uses = rng.below(3) }
+  }
+
+  rule
+}
+
+fn some_condition(edit rng: Rng) -> Condition {
+  anchor: Anchor = if rng.chance(0.5) { :first } else { :latest }
+  match rng.below(6) {
+    0 => :one_of(some_field(edit rng), [some_value(edit rng)])
+    1 => :none_of(some_field(edit rng), [some_value(edit rng)])
+    2 => :same(some_field(edit rng), some_field(edit rng))
+    3 => :different(some_field(edit rng), some_field(edit rng))
+    4 => :within(some_duration(edit rng), anchor)
+    else => :beyond(some_duration(edit rng), anchor)
+  }
+}
+
+fn some_field(edit rng: Rng) -> Field {
+  name = some_value(edit rng)
+  fields: List<Field> = [
+    :new_kind,
+    :first_kind,
+    :latest_kind,
+    :new(name),
+    :first(name),
+    :latest(name),
+  ]
+  pick(edit rng, fields)
+}

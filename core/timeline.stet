@@ -23,7 +23,8 @@ pub data Entry {
 pub type Timeline {
   pub readonly rules: Rules,
   pub readonly entries: List<Entry>,
-  // The heads that the next event is compared with, in rising order.
+  // The heads that the next event is compared with, in rising order. Those that were out of
+  // reach at the last event are left out, so that an event's cost doesn't grow with the history.
   heads: List<Size>,
 }
 
@@ -40,9 +41,15 @@ pub fn Timeline.push(edit self, take event: Event) {
 
   choice = choose(@rules, @entries, @heads, event)
   entry = entry_for(@rules, @entries, choice, event)
-  @heads.retain(head => entry.supersedes != head)
+  now = entry.event.at
+  @heads.retain(head => entry.supersedes != head and is_in_reach(@rules, @entries[head], now))
   @heads.push(@entries.size)
   @entries.push(entry)
+}
+
+// If this is false, no rule can take the entry's episode at this time or any later one.
+fn is_in_reach(rules: Rules, entry: Entry, at: Moment) -> Bool {
+  at - entry.standing.open_until <= rules.longest_grace
 }
 
 // Rule order decides first, and recency second.

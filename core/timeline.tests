@@ -61,3 +61,13 @@ test "a rule that starts an episode leaves the one that it looked at open" {
   expect firsts([same_part(), apart], [("fix", "pump"), ("call", "door"), ("fix", "pump")])
     == [0, 1, 0]
 }
+
+test "an episode is compared with new events only while some rule could reach it" {
+  rule = Rule { ..same_part(), action: :reopens(closed_within: 3m, open_for: 1m) }
+  var timeline = Timeline.new(Rules.new([rule], 2m))
+  for n in 0..100 {
+    timeline.push(Event.new("e{n}", Moment.epoch() + 1m * n, "fix"))
+  }
+
+  expect timeline.heads == [94, 95, 96, 97, 98, 99]
+}

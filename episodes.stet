@@ -59,6 +59,13 @@ pub fn History.of(take table: Rules, take all: List<Event>) -> History fails Con
   history
 }
 
+// Adds an event, however late it is. Adding an exact repeat changes nothing.
+pub fn History.add(edit self, take event: Event) fails Conflict {
+  if @is_repeat(event) { return }
+  @stamps[event.id] = Stamp { at: event.at, sequence: event.sequence }
+  @timeline.insert(event)
+}
+
 // The number of events.
 pub fn History.size(self) -> Size { @timeline.entries.size }
 

@@ -37,6 +37,8 @@ pub type Rules {
   pub readonly list: Frozen<List<Rule>>,
   // The window of an episode that starts because no rule applied.
   pub readonly default_window: Duration,
+  // No episode stays open for longer than this after its latest event.
+  pub readonly longest_window: Duration,
   // No rule can take an episode that closed longer ago than this.
   pub readonly longest_grace: Duration,
 }
@@ -61,17 +63,18 @@ InvalidRules is Shown {
 // Earlier rules win. An event that no rule applies to starts an episode with the default window.
 pub fn Rules.new(take list: List<Rule>, default_window: Duration) -> Rules fails InvalidRules {
   if default_window < 0s { fail :negative_default_window }
-  var names = Set<Text>(), longest_grace = 0s
+  var names = Set<Text>(), longest_window = default_window, longest_grace = 0s
   for rule in list {
     if names.has(rule.name) { fail :repeated_name(rule.name) }
     names.add(rule.name)
     if rule.has_negative_duration() { fail :negative_duration(rule.name) }
     has_limit = rule.max_events is not none or rule.max_uses is not none
     if has_limit and not rule.action.joins() { fail :limit_without_joining(rule.name) }
+    longest_window = max(longest_window, rule.action.open_for() else 0s)
     longest_grace = max(longest_grace, rule.action.closed_within() else 0s)
   }
 
-  Rules { list: Frozen.of(list), default_window, longest_grace }
+  Rules { list: Frozen.of(list), default_window, longest_window, longest_grace }
 }
 
 fn Rule.has_negative_duration(self) -> Bool {

@@ -35,6 +35,37 @@ pub fn Timeline.position_for(self, event: Event) -> Size {
   @entries.partition_point(entry => entry.event.is_before(event))
 }
 
+// Places an event wherever it falls, by taking back those after it and placing them again.
+pub fn Timeline.insert(edit self, take event: Event) {
+  later = @rewind(@position_for(event))
+  @push(event)
+  for entry in take later { @push(take entry.event) }
+}
+
+// Removes the entries from this position on, as if their events had never come, and returns them.
+fn Timeline.rewind(edit self, position: Size) -> List<Entry> {
+  if position == @entries.size { return [] }
+  @heads = @heads_before(position)
+  @entries.split_off(position)
+}
+
+// The heads that the event at this position is compared with, in rising order.
+pub fn Timeline.heads_before(self, position: Size) -> List<Size> {
+  if position == 0 { return [] }
+  now = @entries[position - 1].event.at
+
+  var heads = List<Size>(), superseded = Set<Size>()
+  for index in reverse 0..position {
+    entry = @entries[index]
+    if now - entry.event.at > @rules.longest_window + @rules.longest_grace { break }
+    if not superseded.has(index) and is_in_reach(@rules, entry, now) { heads.push(index) }
+    if entry.supersedes is some(head) { superseded.add(head) }
+  }
+
+  heads.reverse()
+  heads
+}
+
 // Places an event that comes after all the others.
 pub fn Timeline.push(edit self, take event: Event) {
   require if @entries.last() is some(last) { last.event.is_before(event) }

@@ -5,6 +5,7 @@ pub module
 import ./core/conditions
 import ./core/events
 import ./core/grouping
+import ./core/reports { Tail }
 import ./core/rules
 import ./core/timeline { Timeline }
 
@@ -24,6 +25,9 @@ pub type Episode = grouping.Episode
 pub type Ending = grouping.Ending
 pub type Placement = grouping.Placement
 pub type Outcome = grouping.Outcome
+
+pub type Report = reports.Report
+pub type Change = reports.Change
 
 // The events of one subject, such as a travel card or a machine, and the episodes that they form.
 pub type History {
@@ -59,11 +63,16 @@ pub fn History.of(take table: Rules, take all: List<Event>) -> History fails Con
   history
 }
 
-// Adds an event, however late it is. Adding an exact repeat changes nothing.
-pub fn History.add(edit self, take event: Event) fails Conflict {
-  if @is_repeat(event) { return }
+// Adds an event, however late it is, and reports what that changed. An exact repeat changes nothing
+// and returns none, so that a caller doesn't act on one event twice.
+pub fn History.add(edit self, take event: Event) -> Report? fails Conflict {
+  if @is_repeat(event) { return none }
+  position = @timeline.position_for(event)
+  before = Tail(@timeline, position)
+
   @stamps[event.id] = Stamp { at: event.at, sequence: event.sequence }
   @timeline.insert(event)
+  reports.compare(before, Tail(@timeline, position))
 }
 
 // The number of events.

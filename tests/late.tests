@@ -1,4 +1,4 @@
-import episodes { Conflict, Event, History }
+import episodes { Change, Conflict, History, Placement }
 import ./tickets { message, ticket_rules }
 import ./worlds { World }
 
@@ -7,20 +7,44 @@ fn History.groups(self) -> List<Text> { @episodes().map(episode => episode.event
 test "a late event can bridge two episodes" {
   var history = History.of(ticket_rules(), [message("a", 0, "mail"), message("c", 40, "mail")])
   expect history.groups() == ["a", "c"]
-  history.add(message("b", 9, "mail"))
+  report = try history.add(message("b", 9, "mail"))
   expect history.groups() == ["a b c"]
+  expect report.placement.episode == "a" and report.placement.outcome == :continued
+  expect report.regrouped == [
+    Change {
+      before: Placement { event: "c", episode: "c", outcome: :started, rule: none },
+      after: Placement { event: "c", episode: "a", outcome: :reopened, rule: "come back" },
+    },
+  ]
+
+  expect report.created.is_empty() and report.altered == ["a"] and report.dissolved == ["c"]
 }
 
 test "a late event can fill an episode, and push its last event out" {
   var history = History.of(ticket_rules(), [0, 2, 3, 4].map(n => message("m{n}", n, "mail")))
-  history.add(message("m1", 1, "mail"))
+  report = try history.add(message("m1", 1, "mail"))
   expect history.groups() == ["m0 m1 m2 m3", "m4"]
+  expect report.created == ["m4"] and report.regrouped.map(change => change.after.event) == ["m4"]
+}
+
+test "a late event can change an outcome and move nothing" {
+  var history = History.of(ticket_rules(), [message("a", 0, "mail"), message("c", 15, "mail")])
+  [change] = (try history.add(message("b", 9, "mail"))).regrouped else panic("one change")
+  expect change.before.outcome == :reopened and change.after.outcome == :continued
+  expect not change.is_move()
+}
+
+test "a late event that comes first gives its id to the episode" {
+  var history = History.of(ticket_rules(), [message("b", 1, "mail"), message("c", 2, "mail")])
+  report = try history.add(message("a", 0, "mail"))
+  expect report.created == ["a"] and report.dissolved == ["b"]
+  expect report.regrouped.count(change => change.is_move()) == 2
 }
 
 test "a repeat and a refused event both change nothing" {
   var history = History.of(ticket_rules(), [message("a", 0, "mail"), message("b", 5, "mail")])
   before = history.placements()
-  history.add(message("a", 0, "mail"))
+  expect history.add(message("a", 0, "mail")) is none
   expect history.add(message("b", 3, "fixed")) fails Conflict { id: "b" }
   expect history.placements() == before and history.event("b") == message("b", 5, "mail")
 }
@@ -30,7 +54,7 @@ test "after each arrival, in any order, the grouping is that of the history in t
     world = World.new(seed)
     var history = History.new(world.rules())
     for n, event in world.events {
-      history.add(event)
+      _ = history.add(event)
       expected = world.expected(n + 1)
       expect (seed, history.placements()) == (seed, expected.placements)
       expect history.episodes() == expected.episodes
@@ -41,4 +65,33 @@ test "after each arrival, in any order, the grouping is that of the history in t
 
     for event in world.events { expect history.event(event.id) == event }
   }
+}
+
+test "a report is exactly the difference between the model's groupings before and after" {
+  var moves = 0, dissolved = 0
+  for seed in 0..500 {
+    world = World.new(seed)
+    var history = History.new(world.rules())
+    for n, event in world.events {
+      report = try history.add(event)
+      (before, after) = (world.expected(n), world.expected(n + 1))
+
+      placed = Map.of(after.placements, placement => (placement.event, placement))
+      changes = before.placements.map(was => Change { before: was, after: placed[was.event] })
+      expect (seed, report.placement) == (seed, placed[event.id])
+      expect report.regrouped == changes.filter(change => change.before != change.after)
+
+      was = Map.of(before.episodes, episode => (episode.id, episode))
+      now = Map.of(after.episodes, episode => (episode.id, episode))
+      altered = now.keys().filter(id => was.has(id) and was[id] != now[id])
+      expect report.created.sorted() == now.keys().filter(id => not was.has(id)).sorted()
+      expect report.dissolved.sorted() == was.keys().filter(id => not now.has(id)).sorted()
+      expect report.altered.sorted() == altered.sorted()
+
+      moves += report.regrouped.count(change => change.is_move())
+      dissolved += report.dissolved.size
+    }
+  }
+
+  expect moves > 1000 and dissolved > 300
 }

@@ -1,0 +1,73 @@
+// What adding an event changed, found by comparing the end of the timeline before and after.
+import ./grouping { Episode, Placement }
+import ./timeline { Timeline }
+
+// An event that was already there, and is now placed differently.
+pub data Change { before: Placement, after: Placement }
+
+// Whether it's in another episode. If not, just its outcome or its rule changed.
+pub fn Change.is_move(self) -> Bool { @before.episode != @after.episode }
+
+pub data Report {
+  // Where the new event went.
+  placement: Placement,
+  // In time order. This is empty unless the new event was late.
+  regrouped: List<Change>,
+  // The ids of the episodes that are new.
+  created: List<Text>,
+  // The ids of those that are still there, with other events, another window or another ending, or
+  // in place of another episode than before.
+  altered: List<Text>,
+  // The ids of those that are gone, since their first event now joins another episode.
+  dissolved: List<Text>,
+}
+
+// All that the events from some position on have decided.
+pub type Tail { placements: List<Placement>, episodes: Map<Text, Episode> }
+
+pub fn Tail.new(timeline: Timeline, start: Size) -> Tail {
+  count = timeline.entries.size - start
+  Tail {
+    placements: List.filled_by(count, n => grouping.placement(timeline, start + n)),
+    episodes: Map.of(grouping.episodes_from(timeline, start), episode => (episode.id, episode)),
+  }
+}
+
+// Both tails start at the new event's position, so it's the first of `after`.
+pub fn compare(before: Tail, after: Tail) -> Report {
+  require after.placements.size == before.placements.size + 1
+
+  var report = Report {
+    placement: after.placements[0],
+    regrouped: [],
+    created: [],
+    altered: [],
+    dissolved: [],
+  }
+
+  for n, was in before.placements {
+    now = after.placements[n + 1]
+    if was != now { report.regrouped.push(Change { before: was, after: now }) }
+  }
+
+  for id, now in after.episodes {
+    if before.episodes.get(id) is some(was) {
+      if was != now { report.altered.push(id) }
+    } else if begins_in_tail(now) {
+      report.created.push(id)
+    } else {
+      report.altered.push(id)
+    }
+  }
+
+  for id, was in before.episodes {
+    if after.episodes.has(id) { continue }
+    if begins_in_tail(was) { report.dissolved.push(id) } else { report.altered.push(id) }
+  }
+
+  report
+}
+
+// A tail's episode lists only the tail's events. One that began earlier is there both before and
+// after the new event, even if one of the two tails doesn't touch it.
+fn begins_in_tail(episode: Episode) -> Bool { episode.events.first() == episode.id }

@@ -97,6 +97,21 @@ pub fn History.placements(self) -> List<Placement> {
 // Every episode, in the order that they began.
 pub fn History.episodes(self) -> List<Episode> { grouping.episodes_from(@timeline, 0) }
 
+// The episode with this id, or none if there isn't one. For an event's episode, look up its
+// placement first.
+pub fn History.episode(self, id: Str) -> Episode? {
+  grouping.episode_begun_at(@timeline, try @position_of(id))
+}
+
+// The ids of the episodes that are open at a time, the most recent first. It goes by the events up
+// to and including that time, so it can ask about the past.
+pub fn History.open_at(self, at: Moment) -> List<Text> {
+  known = @timeline.entries.partition_point(entry => entry.event.at <= at)
+  heads =
+    @timeline.heads_before(known).filter(head => @timeline.entries[head].standing.is_open_at(at))
+  heads.reversed().map(head => grouping.episode_id(@timeline, head))
+}
+
 fn History.is_repeat(self, event: Event) -> Bool fails Conflict {
   known = @event(event.id) else return false
   if known != event { fail Conflict { id: event.id } }

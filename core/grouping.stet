@@ -74,6 +74,26 @@ pub fn episodes_from(timeline: Timeline, start: Size) -> List<Episode> {
   found.values()
 }
 
+// The episode that the event at this position began, if it began one.
+pub fn episode_begun_at(timeline: Timeline, first: Size) -> Episode? {
+  if timeline.entries[first].standing.first != first { return none }
+
+  var head = first, events: List<Text> = [timeline.entries[first].event.id]
+  while timeline.successor(head) is some(next) {
+    decreases timeline.entries.size - head
+
+    entry = timeline.entries[next]
+    if entry.standing.first != first {
+      return Episode { ..outline(timeline, head), events, ending: :replaced(entry.event.id) }
+    }
+
+    events.push(entry.event.id)
+    head = next
+  }
+
+  Episode { ..outline(timeline, head), events }
+}
+
 // An episode as the event at this position left it, without its list of events.
 fn outline(timeline: Timeline, position: Size) -> Episode {
   standing = timeline.entries[position].standing

@@ -66,6 +66,16 @@ pub fn Timeline.heads_before(self, position: Size) -> List<Size> {
   heads
 }
 
+// The position of the next event that joined or replaced this one's episode, if there is one.
+pub fn Timeline.successor(self, position: Size) -> Size? {
+  for later in position + 1..@entries.size {
+    if @entries[later].supersedes == position { return later }
+    if not is_in_reach(@rules, @entries[position], @entries[later].event.at) { break }
+  }
+
+  none
+}
+
 // Places an event that comes after all the others.
 pub fn Timeline.push(edit self, take event: Event) {
   require if @entries.last() is some(last) { last.event.is_before(event) }

@@ -90,3 +90,34 @@ fn is_valid(rule: Rule) -> Bool {
   _ = Rules.new([rule], 0s) catch _ { return false }
   true
 }
+
+test "an episode is found by its id, and by no other event's" {
+  for seed in 0..500 {
+    world = World.new(seed)
+    history = History.of(world.rules(), world.events)
+    expected = Map.of(world.expected(world.events.size).episodes, episode => (episode.id, episode))
+    for event in world.events { expect history.episode(event.id) == expected.get(event.id) }
+    expect history.episode("no such event") is none
+  }
+}
+
+test "the open episodes are listed for any time, the most recent first" {
+  history = one_of_each()
+  expect history.open_at(hour(-1)).is_empty() and history.open_at(hour(7)).is_empty()
+  expect history.open_at(hour(1)) == ["x", "a"] and history.open_at(hour(2)) == ["a", "x"]
+  expect history.open_at(hour(20)) == ["a"] and history.open_at(hour(21)) == ["e"]
+  expect history.open_at(hour(69)) == ["e"] and history.open_at(hour(70)).is_empty()
+}
+
+test "the open episodes are those that the model has open, given the events so far" {
+  for seed in 0..200 {
+    world = World.new(seed)
+    history = History.of(world.rules(), world.events)
+    for minute in 0..90 by 7 {
+      at = Moment.epoch() + 1m * minute
+      so_far = model.group(world.list, world.default_window, world.events.filter(e => e.at <= at))
+      open = so_far.episodes.filter(each => each.ending is :lapses and at <= each.open_until)
+      expect history.open_at(at).sorted() == open.map(each => each.id).sorted()
+    }
+  }
+}

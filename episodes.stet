@@ -4,6 +4,7 @@ pub module
 
 import ./core/conditions
 import ./core/events
+import ./core/explanations
 import ./core/grouping
 import ./core/reports { Tail }
 import ./core/rules
@@ -28,6 +29,11 @@ pub type Outcome = grouping.Outcome
 
 pub type Report = reports.Report
 pub type Change = reports.Change
+
+pub type Explanation = explanations.Explanation
+pub type Check = explanations.Check
+pub type Verdict = explanations.Verdict
+pub type Found = explanations.Found
 
 // The events of one subject, such as a travel card or a machine, and the episodes that they form.
 pub type History {
@@ -87,6 +93,11 @@ pub fn History.event(self, id: Str) -> read Event? {
 // Where an event is now, or none if there's no such event.
 pub fn History.placement(self, id: Str) -> Placement? {
   grouping.placement(@timeline, try @position_of(id))
+}
+
+// Why an event is where it is now, or none if there's no such event.
+pub fn History.explain(self, id: Str) -> Explanation? {
+  explanations.explain(@timeline, try @position_of(id))
 }
 
 // Every event's placement, in time order.

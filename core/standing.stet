@@ -16,7 +16,13 @@ pub data Standing {
 }
 
 // Why a rule can't take an episode.
-pub type Obstacle = unmet(condition: Size) | closed | still_open | closed_too_long | full | used_up
+pub type Obstacle =
+  | unmet(condition: Size)
+  | closed
+  | still_open
+  | closed_too_long(limit: Duration)
+  | full(limit: Size)
+  | used_up(limit: Size)
 
 pub fn Standing.begun(first: Size, open_until: Moment) -> Standing {
   Standing { first, size: 1, open_until }
@@ -36,11 +42,11 @@ pub fn Standing.obstacle(self, rule: Rule, rule_index: Size, compared: Compared)
     if rule.action is :reopens(_, _) { return :still_open }
   } else {
     limit = rule.action.closed_within() else return :closed
-    if compared.new.at - @open_until > limit { return :closed_too_long }
+    if compared.new.at - @open_until > limit { return :closed_too_long(limit) }
   }
 
-  if rule.max_events is some(limit) and @size >= limit { return :full }
-  if rule.max_uses is some(limit) and @uses_of(rule_index) >= limit { return :used_up }
+  if rule.max_events is some(limit) and @size >= limit { return :full(limit) }
+  if rule.max_uses is some(limit) and @uses_of(rule_index) >= limit { return :used_up(limit) }
   none
 }
 

@@ -23,14 +23,14 @@ test "an episode can be reopened from just after its window, for the rule's time
   rule = rule_that(:reopens(closed_within: 1h, open_for: 5m))
   expect open_until_ten().obstacle_at(ten_am, rule) == :still_open
   expect open_until_ten().obstacle_at(ten_am + each(1us, 1h), rule) is none
-  expect open_until_ten().obstacle_at(ten_am + 1h + 1us, rule) == :closed_too_long
+  expect open_until_ten().obstacle_at(ten_am + 1h + 1us, rule) == :closed_too_long(1h)
 }
 
 test "a closed episode can be replaced only if the rule says so" {
   expect open_until_ten().obstacle_at(ten_am + 1us, rule_that(:replaces(none, 5m))) == :closed
   rule = rule_that(:replaces(closed_within: 1h, open_for: 5m))
   expect open_until_ten().obstacle_at(ten_am + each(0s, 1h), rule) is none
-  expect open_until_ten().obstacle_at(ten_am + 2h, rule) == :closed_too_long
+  expect open_until_ten().obstacle_at(ten_am + 2h, rule) == :closed_too_long(1h)
 }
 
 test "the first condition that isn't met is named" {
@@ -42,10 +42,10 @@ test "the first condition that isn't met is named" {
 test "count limits include the event that would join" {
   rule = rule_that(:continues(:keeps))
   expect open_until_ten().obstacle_at(ten_am, Rule { ..rule, max_events: 3 }) is none
-  expect open_until_ten().obstacle_at(ten_am, Rule { ..rule, max_events: 2 }) == :full
+  expect open_until_ten().obstacle_at(ten_am, Rule { ..rule, max_events: 2 }) == :full(2)
 
   once = Rule { ..rule, max_uses: 1 }
-  expect open_until_ten().joined(once, 0, ten_am).obstacle_at(ten_am, once) == :used_up
+  expect open_until_ten().joined(once, 0, ten_am).obstacle_at(ten_am, once) == :used_up(1)
   expect open_until_ten().joined(once, 1, ten_am).obstacle_at(ten_am, once) is none
 }
 

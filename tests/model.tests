@@ -3,15 +3,23 @@
 // event, and picks the best of them.
 import episodes { Anchor, Condition, Episode, Event, Field, Outcome, Placement, Rule }
 
-pub data Grouped { episodes: List<Episode>, placements: List<Placement> }
+pub data Grouped {
+  episodes: List<Episode>,
+  placements: List<Placement>,
+  // For each event, the rules and episodes that fitted it, best first.
+  fitted: List<List<(Text, Text?)>>,
+}
 
 data Group { episode: Episode, members: List<Event>, joined_by: List<Text>, touched: Int }
 
 pub fn group(rules: [Rule], default_window: Duration, events: [Event]) -> Grouped {
-  var groups = List<Group>(), placements = List<Placement>()
+  var groups = List<Group>(), placements = List<Placement>(), fitted = List<List<(Text, Text?)>>()
   for turn, event in events.sorted_by(event => (event.at, event.sequence, event.id[..])) {
-    best = options(rules, groups, event).min_by(option => (option.rule, -option.touched))
-    some(chosen) = best else {
+    ranked = options(rules, groups, event).sorted_by(option => (option.rule, -option.touched))
+    fitted.push(
+      ranked.map(option => (rules[option.rule].name, groups.get(option.group)?.episode.id))
+    )
+    some(chosen) = ranked.first() else {
       groups.push(begin(event, turn, default_window, none))
       placements.push(Placement {
         event: event.id,
@@ -43,7 +51,7 @@ pub fn group(rules: [Rule], default_window: Duration, events: [Event]) -> Groupe
     placements.push(Placement { event: event.id, episode, outcome, rule: rule.name })
   }
 
-  Grouped { episodes: groups.map(each => each.episode), placements }
+  Grouped { episodes: groups.map(each => each.episode), placements, fitted }
 }
 
 data Option { rule: Int, group: Int = -1, touched: Int = -1 }
@@ -53,6 +61,7 @@ fn options(rules: [Rule], groups: [Group], event: Event) -> List<Option> {
   for r, rule in rules {
     if rule.action is :starts(_) and rule.when.all(condition => holds(condition, event, [])) {
       found.push(Option { rule: r })
+      continue
     }
 
     for g, each in groups {

@@ -1,0 +1,118 @@
+// Why an event went where it did. This is worked out on request, with the tests that placed it.
+import ./conditions { Compared, Condition }
+import ./grouping { Placement }
+import ./standing { Obstacle }
+import ./timeline { Timeline }
+
+// What a condition looked at. A value is none if the attribute is missing.
+pub type Found = value(Text?) | values(Text?, Text?) | gap(Duration)
+
+pub type Verdict =
+  | chosen
+  // These fit too.
+  | lost_on_rule_order
+  | lost_on_recency
+  // These don't fit. If there are several reasons, the first in this list is given.
+  | unmet(Condition, Found)
+  | no_episode
+  | still_open(until: Moment)
+  | closed(at: Moment)
+  | closed_too_long(ago: Duration, limit: Duration)
+  | full(max_events: Size)
+  | used_up(max_uses: Size)
+
+// One rule, tried on one episode, or on the event alone.
+pub data Check { rule: Text, episode: Text?, verdict: Verdict }
+
+pub data Explanation {
+  placement: Placement,
+  // The end of the episode's window, as this event left it.
+  open_until: Moment,
+  // In order of precedence: all that was tried before the choice, the choice, and then whatever
+  // else would have fitted.
+  checks: List<Check>,
+  // Whether there were episodes that no rule was tried on. Each of them had been replaced, or had
+  // closed too long before the previous event for any rule to take it.
+  omits_episodes: Bool,
+}
+
+pub fn explain(line: Timeline, position: Size) -> Explanation {
+  placement = grouping.placement(line, position)
+  heads = line.heads_before(position)
+
+  var checks = List<Check>(), is_decided = false
+  for index in 0..line.rules.list.value.size {
+    for check in take try_rule(line, position, index, heads) {
+      if not is_decided or check.verdict is :lost_on_rule_order | :lost_on_recency {
+        is_decided = is_decided or check.verdict is :chosen
+        checks.push(check)
+      }
+    }
+  }
+
+  Explanation {
+    placement,
+    open_until: line.entries[position].standing.open_until,
+    checks,
+    omits_episodes: heads.sum(head => line.entries[head].standing.size) < position,
+  }
+}
+
+fn try_rule(line: Timeline, position: Size, index: Size, heads: [Size]) -> List<Check> {
+  entry = line.entries[position]
+  event = entry.event
+  rule = line.rules.list.value[index]
+
+  if rule.unsuited_by(event) is some(unsuited) {
+    verdict = unmet(rule.when[unsuited], Compared { new: event, first: event, latest: event })
+    return [Check { rule: rule.name, episode: none, verdict }]
+  }
+
+  if not rule.needs_episode() {
+    return [Check { rule: rule.name, episode: none, verdict: rank(entry, index, none) }]
+  }
+
+  if heads.is_empty() {
+    return [Check { rule: rule.name, episode: none, verdict: :no_episode }]
+  }
+
+  heads.reversed().map(head => {
+    verdict = match timeline.obstacle(line.rules, line.entries, index, head, event) {
+      some(obstacle) => detail(line, position, index, head, obstacle)
+      none => rank(entry, index, head)
+    }
+
+    Check { rule: rule.name, episode: grouping.episode_id(line, head), verdict }
+  })
+}
+
+// The verdict on a rule and an episode that fit.
+fn rank(entry: timeline.Entry, rule: Size, head: Size?) -> Verdict {
+  choice = entry.choice else panic("a rule fits, so one was chosen")
+  if choice.rule != rule { return :lost_on_rule_order }
+  if choice.head == head { :chosen } else { :lost_on_recency }
+}
+
+fn detail(line: Timeline, position: Size, index: Size, head: Size, obstacle: Obstacle) -> Verdict {
+  event = line.entries[position].event
+  rule = line.rules.list.value[index]
+  open_until = line.entries[head].standing.open_until
+  match obstacle {
+    :unmet(condition) => unmet(rule.when[condition], timeline.compared(line.entries, head, event))
+    :still_open => :still_open(open_until)
+    :closed => :closed(open_until)
+    :closed_too_long(limit) => :closed_too_long(event.at - open_until, limit)
+    :full(limit) => :full(limit)
+    :used_up(limit) => :used_up(limit)
+  }
+}
+
+fn unmet(condition: Condition, compared: Compared) -> Verdict {
+  found: Found = match condition {
+    :one_of(field, _) | :none_of(field, _) => :value(compared.value(field))
+    :same(a, b) | :different(a, b) => :values(compared.value(a), compared.value(b))
+    :within(_, anchor) | :beyond(_, anchor) => :gap(compared.time_since(anchor))
+  }
+
+  :unmet(condition, found)
+}

@@ -1,4 +1,6 @@
 // Why an event went where it did. This is worked out on request, with the tests that placed it.
+part wording
+
 import ./conditions { Compared, Condition }
 import ./grouping { Placement }
 import ./standing { Obstacle }

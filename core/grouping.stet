@@ -12,6 +12,20 @@ pub data Placement {
   rule: Text?,
 }
 
+Placement is Shown {
+  fn text(self) -> Text {
+    what = match @outcome {
+      :started => "starts an episode"
+      :continued => "continues {@episode}"
+      :reopened => "reopens {@episode}"
+      :replaced(earlier) => "starts an episode in place of {earlier}"
+    }
+
+    why = if @rule is some(name) { "by \"{name}\"" } else { "since no rule applies" }
+    "{@event} {what}, {why}"
+  }
+}
+
 pub type Ending =
   | lapses  // It's open until its window runs out, which may have happened already.
   | closed  // Its latest event closed it.

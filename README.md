@@ -1,2 +1,87 @@
 # episodes
-Decides from a rule table whether each event continues, reopens, replaces or starts an episode.
+Decides from a rule table whether each event continues, reopens, replaces or starts an episode: which
+rides are one journey, or which repairs are one claim. It explains each placement, and reports what a
+late event regroups. It reads no clock and no files.
+
+Add it with `stet add DIR local/episodes`, where DIR is this folder.
+
+```stet
+import local/episodes { Event, History, Rule, Rules }
+
+const day = 24h
+
+fn repair(id: Str, on_day: Int, part: Str) -> Event {
+  Event.new(id, Moment.epoch() + day * on_day, "repair", [("part", part)])
+}
+
+fn main() {
+  repeat = Rule {
+    name: "repeat repair",
+    action: :continues(:extends(day * 30)),
+    when: [:same(:new("part"), :first("part"))],
+    max_events: 3,
+  }
+
+  var history = History.new(Rules.new([repeat], default_window: day * 30))
+  for event in [repair("r1", 0, "pump"), repair("r3", 50, "pump"), repair("r2", 25, "pump")] {
+    report = history.add(event) else continue  // It's none for an event that was sent twice.
+    Console.print("{report.placement}")
+    for change in report.regrouped { Console.print("  so now {change.after}") }
+  }
+}
+```
+```text
+r1 starts an episode, since no rule applies
+r3 starts an episode, since no rule applies
+r2 continues r1, by "repeat repair"
+  so now r3 continues r1, by "repeat repair"
+```
+A History is one subject's, so keep one for each card or machine, as demo/main.stet does. To save a
+history, save its events, and give them to `History.of` later.
+
+## Rules
+Events are taken in order of time, then `sequence`, then id. Each goes by the first rule that fits.
+If that rule fits several episodes, it takes the one whose latest event is latest. If no rule fits,
+the event starts an episode with the table's default window.
+
+An episode is *open* through the last instant of its window, unless an event has closed or replaced
+it. Its id is that of its first event.
+
+| `action` | Needs | Does |
+|-|-|-|
+| `:continues(:keeps)` | An open episode | Joins it, and leaves its window alone |
+| `:continues(:extends(d))` | An open episode | Joins it, and keeps it open for at least `d` after the event |
+| `:continues(:closes)` | An open episode | Joins it and closes it |
+| `:reopens(closed_within, open_for)` | One that closed at most `closed_within` ago | Joins it, with a new window |
+| `:replaces(closed_within, open_for)` | An open one, or one that closed that recently. With `none`, an open one | Starts an episode in its place. The old one keeps its events, and takes no more |
+| `:starts(open_for)` | Nothing, or an open episode if a condition looks at one | Starts an episode, and leaves the others alone |
+
+Every condition in `when` has to hold. A field is a kind (`:new_kind`, `:first_kind`, `:latest_kind`)
+or an attribute (`:new("part")`, `:first("part")`, `:latest("part")`) of the new event, or of the
+episode's first or latest one. Values are text, and are compared exactly. No condition holds of a
+missing attribute, not even `:none_of` or `:different`.
+
+| Condition | Holds if |
+|-|-|
+| `:one_of(field, values)`, `:none_of(field, values)` | The field's value is in the list, or isn't |
+| `:same(a, b)`, `:different(a, b)` | The two fields are equal, or aren't |
+| `:within(d, anchor)`, `:beyond(d, anchor)` | The event is at most, or more than, `d` after the `:first` or `:latest` event |
+
+A rule that continues or reopens may have count limits. `max_events` is the most events that the
+episode may have with the new one, and `max_uses` is the most that this rule may add to one episode.
+A limit binds only its own rule, so a later rule may still take the episode.
+
+`Rules.new` refuses a repeated name, a negative duration, and a limit on a rule that joins nothing.
+
+## Calls
+| Call | What it does |
+|-|-|
+| `History.new(rules)`, `History.of(rules, events)` | Makes an empty history, or groups events given in any order |
+| `add(event)` | Adds an event, however late. Returns its placement, the earlier placements that changed, and the ids of the episodes that were created, altered and dissolved |
+| `explain(id)` | Says which rules and episodes were tried, why each didn't fit, and what else would have. It's data, and prints as English |
+| `placement(id)`, `placements()` | An event's episode, outcome and rule |
+| `episode(id)`, `episodes()` | An episode's events, window and ending |
+| `open_at(time)` | The ids of the episodes that are open then |
+| `event(id)`, `size()` | An event that was added, and how many there are |
+
+An exact repeat of an event counts once. A different event with the same id fails with `Conflict`.

@@ -85,3 +85,10 @@ A limit binds only its own rule, so a later rule may still take the episode.
 | `event(id)`, `size()` | An event that was added, and how many there are |
 
 An exact repeat of an event counts once. A different event with the same id fails with `Conflict`.
+
+## Cost
+An event is compared with the episodes that are open, or closed recently enough for some rule. A
+late one also replays the events after it, so load a backlog with `History.of`. In bench/main.stet,
+with about ten such episodes, adding an event in order takes about 1 µs, and a million events take
+about a second to group or replay. With a thousand open at once, an event takes about 16 µs. If
+windows never end, every episode stays in play, and each event costs more than the last.

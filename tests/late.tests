@@ -95,3 +95,14 @@ test "a report is exactly the difference between the model's groupings before an
 
   expect moves > 1000 and dissolved > 300
 }
+
+// This would run out of time if each event cost as much as the history before it.
+test "a long history takes events that are a little late" {
+  var history = History.new(ticket_rules())
+  for n in 0..20_000 {
+    _ = history.add(message("b{n}", n * 100 + 1, "mail"))
+    expect history.add(message("a{n}", n * 100, "mail"))?.dissolved == ["b{n}"]
+  }
+
+  expect history.size() == 40_000 and history.episodes().size == 20_000
+}

@@ -42,6 +42,8 @@ pub type Rules {
   // No rule can take an episode that closed longer ago than this.
   pub readonly longest_grace: Duration,
 }
+  claim 0s <= @default_window <= @longest_window and 0s <= @longest_grace
+  claim every rule in @list.value { rule.is_bounded_by(@longest_window, @longest_grace) }
 
 pub type InvalidRules =
   | repeated_name(Text)  // An explanation couldn't say which of the two it meant.
@@ -64,7 +66,10 @@ InvalidRules is Shown {
 pub fn Rules.new(take list: List<Rule>, default_window: Duration) -> Rules fails InvalidRules {
   if default_window < 0s { fail :negative_default_window }
   var names = Set<Text>(), longest_window = default_window, longest_grace = 0s
-  for rule in list {
+  for done, rule in list {
+    invariant default_window <= longest_window and 0s <= longest_grace
+    invariant every i in 0..done { list[i].is_bounded_by(longest_window, longest_grace) }
+
     if names.has(rule.name) { fail :repeated_name(rule.name) }
     names.add(rule.name)
     if rule.has_negative_duration() { fail :negative_duration(rule.name) }
@@ -75,6 +80,10 @@ pub fn Rules.new(take list: List<Rule>, default_window: Duration) -> Rules fails
   }
 
   Rules { list: Frozen.of(list), default_window, longest_window, longest_grace }
+}
+
+pub spec fn Rule.is_bounded_by(self, window: Duration, grace: Duration) -> Bool {
+  0s <= (@action.open_for() else 0s) <= window and 0s <= (@action.closed_within() else 0s) <= grace
 }
 
 fn Rule.has_negative_duration(self) -> Bool {

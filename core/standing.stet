@@ -34,6 +34,8 @@ pub fn Standing.uses_of(self, rule_index: Size) -> Size { @uses.get(rule_index) 
 
 // Returns the first thing that keeps the rule from taking this episode, or none if it can.
 pub fn Standing.obstacle(self, rule: Rule, rule_index: Size, compared: Compared) -> Obstacle? {
+  claim (result is none) == @admits(rule, rule_index, compared)
+
   if rule.when.find_where(condition => not compared.meets(condition)) is some(index) {
     return :unmet(index)
   }
@@ -52,6 +54,21 @@ pub fn Standing.obstacle(self, rule: Rule, rule_index: Size, compared: Compared)
 
 // The standing once a rule that continues or reopens the episode has added an event to it.
 pub fn Standing.joined(self, rule: Rule, rule_index: Size, at: Moment) -> Standing {
+  claim result.first == @first and result.size == @size + 1
+  claim result.was_closed == (rule.action is :continues(:closes))
+  claim match rule.action {
+    :continues(:keeps) => result.open_until == @open_until
+    :continues(:closes) => result.open_until == at
+    :continues(:extends(length)) | :reopens(_, length) =>
+      result.open_until == max(@open_until, at + length)
+    :starts(_) | :replaces(_, _) => true
+  }
+
+  claim every other: Size {
+    is_counted = other == rule_index and rule.max_uses is not none
+    result.uses_of(other) == @uses_of(other) + Int(is_counted)
+  }
+
   var next = Standing { ..self, size: @size + 1, was_closed: rule.action is :continues(:closes) }
   if rule.max_uses is not none { next.uses[rule_index] = @uses_of(rule_index) + 1 }
 
@@ -62,4 +79,20 @@ pub fn Standing.joined(self, rule: Rule, rule_index: Size, at: Moment) -> Standi
   }
 
   next
+}
+
+// Whether the rule's conditions, window and limits all let it take this episode.
+pub spec fn Standing.admits(self, rule: Rule, rule_index: Size, compared: Compared) -> Bool {
+  overdue = compared.new.at - @open_until
+  is_open = not @was_closed and overdue <= 0s
+  is_in_time = match rule.action {
+    :starts(_) | :continues(_) | :replaces(none, _) => is_open
+    :reopens(limit, _) => not is_open and overdue <= limit
+    :replaces(some(limit), _) => is_open or overdue <= limit
+  }
+
+  is_in_time
+    and (every condition in rule.when { compared.meets(condition) })
+    and (if rule.max_events is some(limit) { @size + 1 <= limit } else { true })
+    and (if rule.max_uses is some(limit) { @uses_of(rule_index) + 1 <= limit } else { true })
 }

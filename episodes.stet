@@ -41,6 +41,18 @@ pub type History {
   // A late event shifts the positions of others, so an event is found by its place in the order.
   stamps: Map<Text, Stamp>,
 }
+  claim every entry in @timeline.entries {
+    @stamps.get(entry.event.id) == Stamp { at: entry.event.at, sequence: entry.event.sequence }
+  }
+  claim every id, _ in @stamps { @has_id(id) }
+
+pub spec fn History.has_id(self, id: Str) -> Bool {
+  any entry in @timeline.entries { entry.event.id == id }
+}
+
+pub spec fn History.holds(self, event: Event) -> Bool {
+  any entry in @timeline.entries { identical(entry.event, event) }
+}
 
 data Stamp { at: Moment, sequence: Int }
 
@@ -58,12 +70,43 @@ pub fn History.new(take table: Rules) -> History {
 
 // Groups a whole history, given in any order. An event that's repeated exactly counts once.
 pub fn History.of(take table: Rules, take all: List<Event>) -> History fails Conflict {
+  claim if succeeds { identical(result.timeline.rules, old table) }
+  claim if succeeds {
+    every entry in result.timeline.entries {
+      any event in old all { identical(entry.event, event) }
+    }
+  }
+
+  claim if succeeds {
+    every event in old all {
+      any entry in result.timeline.entries { entry.event == event }
+    }
+  }
+
+  claim fails == any a in old all {
+    any b in old all { a.id == b.id and a != b }
+  }
+
   var history = History.new(table), sorted = all
   sorted.sort_with((a, b) => a.is_before(b))
-  for event in take sorted {
+  spec given = sorted
+  for done, event in take sorted {
+    invariant identical(history.timeline.rules, old table)
+    invariant every entry in history.timeline.entries {
+      any i in 0..done { identical(entry.event, given[i]) }
+    }
+
+    invariant every i in 0..done {
+      any entry in history.timeline.entries { entry.event == given[i] }
+    }
+
     if history.is_repeat(event) { continue }
     history.stamps[event.id] = Stamp { at: event.at, sequence: event.sequence }
     history.timeline.push(event)
+  }
+
+  prove every event in old all {
+    history.position_of(event.id) is some(i) and history.timeline.entries[i].event == event
   }
 
   history
@@ -72,6 +115,21 @@ pub fn History.of(take table: Rules, take all: List<Event>) -> History fails Con
 // Adds an event, however late it is, and reports what that changed. An exact repeat changes nothing
 // and returns none, so that a caller doesn't act on one event twice.
 pub fn History.add(edit self, take event: Event) -> Report? fails Conflict {
+  claim fails == any entry in old @timeline.entries {
+    entry.event.id == old event.id and entry.event != old event
+  }
+
+  claim if succeeds { (result is none) == (old self).has_id(old event.id) }
+  claim if (old self).has_id(old event.id) {
+    identical(self, old self)
+  } else {
+    @size() == (old self).size() + 1 and every other: Event {
+      @holds(other) == ((old self).holds(other) or identical(other, old event))
+    }
+  }
+
+  claim identical(@timeline.rules, old @timeline.rules)
+
   if @is_repeat(event) { return none }
   position = @timeline.position_for(event)
   before = Tail(@timeline, position)
@@ -124,12 +182,20 @@ pub fn History.open_at(self, at: Moment) -> List<Text> {
 }
 
 fn History.is_repeat(self, event: Event) -> Bool fails Conflict {
+  claim fails
+    == any entry in @timeline.entries { entry.event.id == event.id and entry.event != event }
+  claim if succeeds { result == @has_id(event.id) }
+
   known = @event(event.id) else return false
   if known != event { fail Conflict { id: event.id } }
   true
 }
 
 fn History.position_of(self, id: Str) -> Size? {
+  claim (result is not none) == @has_id(id)
+  claim if result is some(position) { position < @size() }
+  claim every i in 0..@size() { (@timeline.entries[i].event.id == id) == (result == i) }
+
   stamp = try @stamps.get(id)
   @timeline.position_for(Event { id, at: stamp.at, sequence: stamp.sequence, kind: "" })
 }

@@ -2,6 +2,8 @@
 //
 // An entry depends only on those before it, and never changes once it's made. An episode is known
 // by its *head*, which is the position of its latest entry, so a higher head is a more recent one.
+part terms
+
 import ./conditions { Compared }
 import ./events { Event }
 import ./rules { Rules }
@@ -27,23 +29,61 @@ pub type Timeline {
   // reach at the last event are left out, so that an event's cost doesn't grow with the history.
   heads: List<Size>,
 }
+  claim is_in_order(@entries)
+  claim are_bounded(@rules, @entries)
+  claim are_placed(@rules, @entries)
+  claim lists_live_heads(@rules, @entries, @heads)
+
+// Whether it has an event that's neither before nor after this one.
+pub spec fn Timeline.ties_with(self, event: Event) -> Bool {
+  any entry in @entries {
+    not entry.event.is_before(event) and not event.is_before(entry.event)
+  }
+}
 
 pub fn Timeline.new(take rules: Rules) -> Timeline { Timeline { rules, entries: [], heads: [] } }
 
 // The number of entries that come before this event.
 pub fn Timeline.position_for(self, event: Event) -> Size {
+  claim result <= @entries.size
+  claim every i in 0..@entries.size { @entries[i].event.is_before(event) == (i < result) }
+
   @entries.partition_point(entry => entry.event.is_before(event))
 }
 
 // Places an event wherever it falls, by taking back those after it and placing them again.
 pub fn Timeline.insert(edit self, take event: Event) {
+  proved require not @ties_with(event)
+  spec position = (old self).position_for(old event)
+
+  claim identical(@rules, old @rules) and @entries.size == old @entries.size + 1
+  claim every i in 0..position { identical(@entries[i], (old @entries)[i]) }
+  claim identical(@entries[position].event, old event)
+  claim every i in position..old @entries.size {
+    identical(@entries[i + 1].event, (old @entries)[i].event)
+  }
+
   later = @rewind(@position_for(event))
   @push(event)
-  for entry in take later { @push(take entry.event) }
+  for done, entry in take later {
+    invariant identical(@rules, old @rules) and @entries.size == position + 1 + done
+    invariant every i in 0..position { identical(@entries[i], (old @entries)[i]) }
+    invariant identical(@entries[position].event, old event)
+    invariant every i in position..position + done {
+      identical(@entries[i + 1].event, (old @entries)[i].event)
+    }
+
+    @push(take entry.event)
+  }
 }
 
 // Removes the entries from this position on, as if their events had never come, and returns them.
 fn Timeline.rewind(edit self, position: Size) -> List<Entry> {
+  require position <= @entries.size
+  claim identical(@rules, old @rules)
+  claim identical(@entries, (old @entries)[..position])
+    and identical(result, (old @entries)[position..])
+
   if position == @entries.size { return [] }
   @heads = @heads_before(position)
   @entries.split_off(position)
@@ -51,11 +91,28 @@ fn Timeline.rewind(edit self, position: Size) -> List<Entry> {
 
 // The heads that the event at this position is compared with, in rising order.
 pub fn Timeline.heads_before(self, position: Size) -> List<Size> {
+  require position <= @entries.size
+  claim lists_live_heads(@rules, @entries[..position], result)
+
   if position == 0 { return [] }
   now = @entries[position - 1].event.at
 
   var heads = List<Size>(), superseded = Set<Size>()
+  spec past = @entries[..position]
   for index in reverse 0..position {
+    invariant every j in 0..heads.size {
+      every i in 0..j { heads[i] > heads[j] }
+    }
+
+    invariant every head in heads { head >= index and is_live(@rules, past, head) }
+    invariant every head in index..position {
+      if is_live(@rules, past, head) { heads.has(head) }
+    }
+
+    invariant every head: Size {
+      superseded.has(head) == any k in index..position { @entries[k].supersedes == head }
+    }
+
     entry = @entries[index]
     if now - entry.event.at > @rules.longest_window + @rules.longest_grace { break }
     if not superseded.has(index) and is_in_reach(@rules, entry, now) { heads.push(index) }
@@ -78,7 +135,10 @@ pub fn Timeline.successor(self, position: Size) -> Size? {
 
 // Places an event that comes after all the others.
 pub fn Timeline.push(edit self, take event: Event) {
-  require if @entries.last() is some(last) { last.event.is_before(event) }
+  proved require every entry in @entries { entry.event.is_before(event) }
+  claim identical(@rules, old @rules) and @entries.size == old @entries.size + 1
+  claim identical(@entries[..old @entries.size], old @entries)
+  claim identical(@entries[old @entries.size].event, old event)
 
   choice = choose(@rules, @entries, @heads, event)
   entry = entry_for(@rules, @entries, choice, event)
@@ -95,10 +155,20 @@ fn is_in_reach(rules: Rules, entry: Entry, at: Moment) -> Bool {
 
 // Rule order decides first, and recency second.
 fn choose(rules: Rules, entries: [Entry], heads: [Size], event: Event) -> Choice? {
+  proved require are_bounded(rules, entries) and lists_live_heads(rules, entries, heads)
+  proved require every entry in entries { entry.event.at <= event.at }
+  claim is_best(rules, entries, result, event)
+
   for index, rule in rules.list.value {
+    invariant every earlier in 0..index {
+      every head: Size? { not fits(rules, entries, earlier, head, event) }
+    }
+
     if not rule.suits(event) { continue }
     if not rule.needs_episode() { return Choice { rule: index, head: none } }
-    for head in reverse heads {
+    for at, head in reverse heads {
+      invariant every i in at..heads.size { not fits(rules, entries, index, heads[i], event) }
+
       if obstacle(rules, entries, index, head, event) is none {
         return Choice { rule: index, head }
       }

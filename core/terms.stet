@@ -1,0 +1,90 @@
+// The terms that the timeline's claims are written in. They know nothing of its shortcuts: each
+// event is weighed against every rule, and every episode that there has ever been.
+part of timeline
+
+pub spec fn is_in_order(entries: [Entry]) -> Bool {
+  every later in 0..entries.size {
+    every earlier in 0..later { entries[earlier].event.is_before(entries[later].event) }
+  }
+}
+
+// Whether this is the latest entry of an episode that hasn't been replaced.
+pub spec fn is_head(entries: [Entry], position: Int) -> Bool {
+  0 <= position < entries.size and every entry in entries { entry.supersedes != position }
+}
+
+// Whether a rule could take the event by way of this head, or with none, by itself.
+pub spec fn fits(rules: Rules, past: [Entry], index: Int, head: Size?, event: Event) -> Bool {
+  opaque
+
+  rule = rules.list.value.get(index) else return false
+  if not rule.suits(event) { return false }
+  some(position) = head else return not rule.needs_episode()
+  latest = past.get(position) else return false
+  first = past.get(latest.standing.first) else return false
+
+  rule.needs_episode()
+    and is_head(past, position)
+    and latest.standing.admits(rule, index, Compared {
+      new: event,
+      first: first.event,
+      latest: latest.event,
+    })
+}
+
+// Rule order decides first, and recency second.
+pub spec fn outranks(index: Int, head: Size?, choice: Choice?) -> Bool {
+  some(chosen) = choice else return true
+  index < chosen.rule
+    or (index == chosen.rule and head is some(a) and chosen.head is some(b) and a > b)
+}
+
+// The choice fits, and nothing that outranks it does.
+pub spec fn is_best(rules: Rules, past: [Entry], choice: Choice?, event: Event) -> Bool {
+  (if choice is some(chosen) { fits(rules, past, chosen.rule, chosen.head, event) } else { true })
+    and every index in 0..rules.list.value.size {
+      every head: Size? {
+        if outranks(index, head, choice) { not fits(rules, past, index, head, event) }
+      }
+    }
+}
+
+// Whether the entry is what the rules make of its event, after these others.
+pub spec fn is_placed(rules: Rules, past: [Entry], entry: Entry) -> Bool {
+  opaque
+
+  is_best(rules, past, entry.choice, entry.event)
+    and identical(entry, entry_for(rules, past, entry.choice, entry.event))
+}
+
+pub spec fn are_placed(rules: Rules, entries: [Entry]) -> Bool {
+  every position in 0..entries.size { is_placed(rules, entries[..position], entries[position]) }
+}
+
+// Each entry refers only to earlier ones, and has a window that's no longer than the table's
+// longest.
+pub spec fn are_bounded(rules: Rules, entries: [Entry]) -> Bool {
+  every position in 0..entries.size { is_bounded(rules, position, entries[position]) }
+}
+
+pub spec fn is_bounded(rules: Rules, position: Int, entry: Entry) -> Bool {
+  entry.standing.first <= position
+    and (if entry.supersedes is some(head) { head < position } else { true })
+    and 0s <= entry.standing.open_until - entry.event.at <= rules.longest_window
+}
+
+// Whether this is a head that was still in reach at the last event.
+pub spec fn is_live(rules: Rules, entries: [Entry], position: Int) -> Bool {
+  is_head(entries, position)
+    and is_in_reach(rules, entries[position], entries[entries.size - 1].event.at)
+}
+
+pub spec fn lists_live_heads(rules: Rules, entries: [Entry], heads: [Size]) -> Bool {
+  (every j in 0..heads.size {
+    every i in 0..j { heads[i] < heads[j] }
+  })
+    and (every head in heads { is_live(rules, entries, head) })
+    and every position in 0..entries.size {
+      if is_live(rules, entries, position) { heads.has(position) }
+    }
+}

@@ -37,7 +37,7 @@ pub type Found = explanations.Found
 
 // The events of one subject, such as a travel card or a machine, and the episodes that they form.
 pub type History {
-  timeline: Timeline,
+  internal readonly timeline: Timeline,
   // A late event shifts the positions of others, so an event is found by its place in the order.
   stamps: Map<Text, Stamp>,
 }

@@ -164,7 +164,21 @@ pub fn History.placements(self) -> List<Placement> {
 }
 
 // Every episode, in the order that they began.
-pub fn History.episodes(self) -> List<Episode> { grouping.episodes_from(@timeline, 0) }
+pub fn History.episodes(self) -> List<Episode> {
+  // Every event is listed exactly once, by the episode that it was placed in, and nothing else is.
+  claim every id: Text { grouping.times_listed(result, id) == Int(@has_id(id)) }
+  claim every position in 0..@size() {
+    any episode in result { grouping.is_home_of(@timeline, position, episode) }
+  }
+
+  prove every j in 0..@size() {
+    every i in 0..j {
+      @timeline.entries[i].event.id != @timeline.entries[j].event.id
+    }
+  }
+
+  grouping.episodes_from(@timeline, 0)
+}
 
 // The episode with this id, or none if there isn't one. For an event's episode, look up its
 // placement first.

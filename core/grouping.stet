@@ -69,8 +69,31 @@ pub fn episode_id(timeline: Timeline, position: Size) -> Text {
 // The episodes that the events from `start` on began, joined or replaced, in the order that they
 // first did so. Each lists only those of its events.
 pub fn episodes_from(timeline: Timeline, start: Size) -> List<Episode> {
+  require start <= timeline.entries.size
+  claim every id: Text {
+    times_listed(result, id) == timeline.entries[start..].count(entry => entry.event.id == id)
+  }
+
+  claim every position in start..timeline.entries.size {
+    any episode in result { is_home_of(timeline, position, episode) }
+  }
+
   var found = Map<Size, Episode>()
   for position in start..timeline.entries.size {
+    invariant every id: Text {
+      times_listed(found.values(), id)
+        == timeline.entries[start..position].count(entry => entry.event.id == id)
+    }
+
+    invariant every first, episode in found {
+      first < timeline.entries.size and episode.id == timeline.entries[first].event.id
+    }
+
+    invariant every done in start..position {
+      found.get(timeline.entries[done].standing.first) is some(episode)
+        and episode.events.has(timeline.entries[done].event.id)
+    }
+
     entry = timeline.entries[position]
     first = entry.standing.first
     if first == position and entry.supersedes is some(head) {
@@ -86,6 +109,17 @@ pub fn episodes_from(timeline: Timeline, start: Size) -> List<Episode> {
   }
 
   found.values()
+}
+
+pub spec fn times_listed(episodes: [Episode], id: Text) -> Int {
+  episodes.sum(episode => episode.events.count_of(id))
+}
+
+// Whether this is the episode that the event was placed in, and lists the event.
+pub spec fn is_home_of(timeline: Timeline, position: Int, episode: Episode) -> Bool {
+  entry = timeline.entries.get(position) else return false
+  first = timeline.entries.get(entry.standing.first) else return false
+  episode.id == first.event.id and episode.events.has(entry.event.id)
 }
 
 // The episode that the event at this position began, if it began one.

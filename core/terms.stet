@@ -54,6 +54,7 @@ pub spec fn is_placed(rules: Rules, past: [Entry], entry: Entry) -> Bool {
   opaque
 
   is_best(rules, past, entry.choice, entry.event)
+    and entry_for(rules, past, entry.choice, entry.event) returns _
     and identical(entry, entry_for(rules, past, entry.choice, entry.event))
 }
 

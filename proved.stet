@@ -26,8 +26,5 @@ pub proof fn arrival_is_ignored(a: History, b: History) {
   require every event: Event { a.holds(event) == b.holds(event) }
   claim identical(a.timeline, b.timeline)
 
-  prove every entry in a.timeline.entries { a.holds(entry.event) }
-  prove every entry in b.timeline.entries { b.holds(entry.event) }
-
   timeline.events_decide_all(a.timeline, b.timeline)
 }

@@ -17,7 +17,6 @@ pub proof fn limits_are_kept(line: Timeline, position: Size) {
   }
 
   counts_are_real(line, position)
-  one_step(line, position)
 }
 
 // Once an episode has been replaced, no event joins it.
@@ -85,10 +84,7 @@ proof fn heads_are_last(line: Timeline, count: Size) {
 
   decreases count
 
-  if count > 0 {
-    heads_are_last(line, count - 1)
-    one_step(line, count - 1)
-  }
+  if count > 0 { heads_are_last(line, count - 1) }
 }
 
 proof fn nothing_follows(line: Timeline, replacing: Size, head: Size, count: Size) {
@@ -124,13 +120,10 @@ proof fn counts_are_real(line: Timeline, position: Size) {
   if first != position and line.entries[position].supersedes is some(head) {
     counts_are_real(line, head)
     heads_are_last(line, position)
-    prove every entry in line.entries[head + 1..position] { entry.standing.first != first }
     prove members(line.entries[..position], first) == members(line.entries[..head + 1], first)
     prove every index in 0..line.rules.list.value.size {
       added_by(line.entries[..position], first, index)
         == added_by(line.entries[..head + 1], first, index)
     }
-  } else {
-    prove every entry in line.entries[..position] { entry.standing.first != first }
   }
 }

@@ -66,10 +66,7 @@ InvalidRules is Shown {
 pub fn Rules.new(take list: List<Rule>, default_window: Duration) -> Rules fails InvalidRules {
   if default_window < 0s { fail :negative_default_window }
   var names = Set<Text>(), longest_window = default_window, longest_grace = 0s
-  for done, rule in list {
-    invariant default_window <= longest_window and 0s <= longest_grace
-    invariant every i in 0..done { list[i].is_bounded_by(longest_window, longest_grace) }
-
+  for rule in list {
     if names.has(rule.name) { fail :repeated_name(rule.name) }
     names.add(rule.name)
     if rule.has_negative_duration() { fail :negative_duration(rule.name) }

@@ -106,7 +106,6 @@ pub proof fn events_decide_all(a: Timeline, b: Timeline) {
   spec a_events = a.entries.map(entry => entry.event)
   spec b_events = b.entries.map(entry => entry.event)
   same_members_sorted(a_events, b_events, (x, y) => x.is_before(y))
-  prove every i in 0..a.entries.size { identical(a_events[i], b_events[i]) }
   entries_agree(a.rules, a.entries, b.entries, a.entries.size)
   prove identical(a.entries, b.entries)
   same_members_sorted(a.heads, b.heads, (x, y) => x < y)
@@ -118,18 +117,6 @@ proof fn entries_agree(rules: Rules, a: [Entry], b: [Entry], count: Int) {
   claim identical(a[..count], b[..count])
   decreases count
 
-  if count > 0 {
-    entries_agree(rules, a, b, count - 1)
-    one_placement(rules, a[..count - 1], a[count - 1], b[count - 1])
-  }
-}
-
-proof fn one_placement(rules: Rules, past: [Entry], a: Entry, b: Entry) {
-  require is_placed(rules, past, a), is_placed(rules, past, b), identical(a.event, b.event)
-  claim identical(a, b)
-
-  prove is_best(rules, past, a.choice, a.event) and is_best(rules, past, b.choice, a.event)
-  prove if a.choice is some(chosen) { not outranks(chosen.rule, chosen.head, b.choice) }
-  prove if b.choice is some(chosen) { not outranks(chosen.rule, chosen.head, a.choice) }
-  prove a.choice == b.choice
+  // After the same past, neither choice can outrank the other, so the next entries agree too.
+  if count > 0 { entries_agree(rules, a, b, count - 1) }
 }

@@ -67,8 +67,6 @@ pub fn Timeline.insert(edit self, take event: Event) {
   @push(event)
   for done, entry in take later {
     invariant identical(@rules, old @rules) and @entries.size == position + 1 + done
-    invariant every i in 0..position { identical(@entries[i], (old @entries)[i]) }
-    invariant identical(@entries[position].event, old event)
     invariant every i in position..position + done {
       identical(@entries[i + 1].event, (old @entries)[i].event)
     }

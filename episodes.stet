@@ -46,14 +46,6 @@ pub type History {
   }
   claim every id, _ in @stamps { @has_id(id) }
 
-pub spec fn History.has_id(self, id: Str) -> Bool {
-  any entry in @timeline.entries { entry.event.id == id }
-}
-
-pub spec fn History.holds(self, event: Event) -> Bool {
-  any entry in @timeline.entries { identical(entry.event, event) }
-}
-
 data Stamp { at: Moment, sequence: Int }
 
 // Two events that differ have the same id. Keeping either would make the grouping depend on which
@@ -212,4 +204,14 @@ fn History.position_of(self, id: Str) -> Size? {
 
   stamp = try @stamps.get(id)
   @timeline.position_for(Event { id, at: stamp.at, sequence: stamp.sequence, kind: "" })
+}
+
+// The claims above are written in these terms.
+
+pub spec fn History.has_id(self, id: Str) -> Bool {
+  any entry in @timeline.entries { entry.event.id == id }
+}
+
+pub spec fn History.holds(self, event: Event) -> Bool {
+  any entry in @timeline.entries { identical(entry.event, event) }
 }

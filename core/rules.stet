@@ -90,7 +90,14 @@ fn Rule.has_negative_duration(self) -> Bool {
 }
 
 // Whether the event meets those of the rule's conditions that look at no episode.
-pub fn Rule.suits(self, event: Event) -> Bool { @unsuited_by(event) is none }
+pub fn Rule.suits(self, event: Event) -> Bool {
+  claim result == every condition in @when {
+    condition.needs_episode()
+      or Compared { new: event, first: event, latest: event }.meets(condition)
+  }
+
+  @unsuited_by(event) is none
+}
 
 // The position of the first such condition that the event doesn't meet.
 pub fn Rule.unsuited_by(self, event: Event) -> Size? {

@@ -123,6 +123,8 @@ pub fn Timeline.heads_before(self, position: Size) -> List<Size> {
 
 // The position of the next event that joined or replaced this one's episode, if there is one.
 pub fn Timeline.successor(self, position: Size) -> Size? {
+  claim if result is some(later) { position < later < @entries.size }
+
   for later in position + 1..@entries.size {
     if @entries[later].supersedes == position { return later }
     if not is_in_reach(@rules, @entries[position], @entries[later].event.at) { break }
@@ -187,6 +189,21 @@ pub fn compared(entries: [Entry], head: Size, event: Event) -> Compared {
 }
 
 fn entry_for(rules: Rules, entries: [Entry], choice: Choice?, take event: Event) -> Entry {
+  // The event joins or replaces the very episode that was chosen, and otherwise touches none.
+  claim result.choice == choice
+  claim if choice is some(chosen) and rules.list.value[chosen.rule].action is not :starts(_) {
+    result.supersedes == chosen.head
+  } else {
+    result.supersedes is none
+  }
+
+  claim if choice is some(chosen)
+      and rules.list.value[chosen.rule].action is :continues(_) | :reopens(_, _) {
+    chosen.head is some(head) and result.standing.first == entries[head].standing.first
+  } else {
+    result.standing.first == entries.size
+  }
+
   some(chosen) = choice else {
     standing = Standing.begun(entries.size, event.at + rules.default_window)
     return Entry { event, choice, supersedes: none, standing }

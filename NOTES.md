@@ -18,3 +18,15 @@
 5. The report of a late event names everything that it changed, and nothing else.
 6. An explanation gives the reasons that really decided.
 7. No event is counted twice, and one that's refused changes nothing.
+
+## Other rules
+- An event that arrives late and becomes the first of an episode gives the episode its id. The report
+  has the old id as dissolved, the new one as created, and the other events as regrouped.
+- A report also lists an event that stays in its episode with another outcome or rule.
+  `Change.is_move` tells the two apart.
+- A replacement begins its counts afresh.
+- The time that an episode has been closed is measured from the end of its window, or from the event
+  that closed it.
+- An explanation gives one reason for each rule and episode that don't fit. It leaves out episodes that
+  were replaced, or were out of every rule's reach by the previous event, and says that it did.
+- An event can't be removed or corrected. Make a new history from the right events.

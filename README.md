@@ -92,3 +92,20 @@ late one also replays the events after it, so load a backlog with `History.of`. 
 with about ten such episodes, adding an event in order takes about 1 µs, and a million events take
 about a second to group or replay. With a thousand open at once, an event takes about 16 µs. If
 windows never end, every episode stays in play, and each event costs more than the last.
+
+## What's proved
+These hold for any table and any events, of every call that returns.
+- `episodes()` lists every event exactly once, in the episode that it was placed in.
+- Each event is placed by the first rule that fits, on the most recent episode that it fits, and by
+  no rule only if none fits. That's out of all the episodes that haven't been replaced, however old.
+  Fitting takes in the rule's window, limits and conditions. What each condition means, and whether a
+  rule needs an episode, are only tested, as is the order of events.
+- Adding a late event gives the same episodes and placements as `History.of` with the whole history.
+  In fact, any two histories with the same rules and events are grouped alike (proved.stet).
+- No rule takes an episode past its count limits, and no event joins one that has been replaced.
+- `add` keeps every event and adds just the new one. It fails exactly when a different event has that
+  id, and neither that nor a repeat changes anything.
+
+The rest is only tested, mostly against a plain model on thousands of random tables and histories:
+reports, explanations, `episode`, `open_at`, the windows, endings, outcomes and rule names that are
+returned, and which tables are refused. Indexes are checked at run time.

@@ -30,6 +30,14 @@ fn some_value(edit rng: Rng) -> Text {
   if rng.chance(0.5) { "a" } else { "b" }
 }
 
+// The list may be empty, repeat a value, or have one that an event's value only resembles.
+fn some_values(edit rng: Rng) -> List<Text> {
+  pool: List<Text> = ["a", "b", "a", "b", "", "A", "ab"]
+  var values = List<Text>()
+  for _ in 0..rng.below(5) { values.push(pick(edit rng, pool)) }
+  values
+}
+
 fn some_duration(edit rng: Rng) -> Duration {
   if rng.chance(0.03) { Duration.from_seconds(Int.max_value()) } else { 1m * rng.below(9) }
 }
@@ -71,8 +79,8 @@ fn some_rule(edit rng: Rng, name: Str) -> Rule {
 fn some_condition(edit rng: Rng) -> Condition {
   anchor: Anchor = if rng.chance(0.5) { :first } else { :latest }
   match rng.below(6) {
-    0 => :one_of(some_field(edit rng), [some_value(edit rng)])
-    1 => :none_of(some_field(edit rng), [some_value(edit rng)])
+    0 => :one_of(some_field(edit rng), some_values(edit rng))
+    1 => :none_of(some_field(edit rng), some_values(edit rng))
     2 => :same(some_field(edit rng), some_field(edit rng))
     3 => :different(some_field(edit rng), some_field(edit rng))
     4 => :within(some_duration(edit rng), anchor)
@@ -91,4 +99,17 @@ fn some_field(edit rng: Rng) -> Field {
     :latest(name),
   ]
   pick(edit rng, fields)
+}
+
+test "the tables have lists of every length, from none to four" {
+  var seen = Set<(Bool, Size)>()
+  for seed in 0..200 {
+    for condition in World.new(seed).list.flat_map(rule => rule.when) {
+      if condition is :one_of(_, values) | :none_of(_, values) {
+        seen.add((condition is :one_of(_, _), values.size))
+      }
+    }
+  }
+
+  expect seen.size == 10
 }

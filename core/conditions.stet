@@ -41,6 +41,8 @@ pub fn Compared.time_since(self, anchor: Anchor) -> Duration {
 }
 
 pub fn Compared.meets(self, condition: Condition) -> Bool {
+  claim result == condition.holds_of(@new, @first, @latest)
+
   match condition {
     :one_of(field, values) => @value(field) is some(value) and values.any(each => each == value)
     :none_of(field, values) => @value(field) is some(value) and values.all(each => each != value)
@@ -53,6 +55,15 @@ pub fn Compared.meets(self, condition: Condition) -> Bool {
 
 // Whether the condition looks at an episode, and not just at the new event.
 pub fn Condition.needs_episode(self) -> Bool {
+  claim result == @names_episode()
+
+  // So a condition that's tried without an episode would give the same answer with any.
+  claim result or every new: Event {
+    every first: Event {
+      every latest: Event { @holds_of(new, first, latest) == @holds_of(new, new, new) }
+    }
+  }
+
   match self {
     :one_of(field, _) | :none_of(field, _) => field.needs_episode()
     :same(a, b) | :different(a, b) => a.needs_episode() or b.needs_episode()
@@ -65,4 +76,40 @@ fn Field.needs_episode(self) -> Bool {
     :new_kind | :new(_) => false
     :first_kind | :latest_kind | :first(_) | :latest(_) => true
   }
+}
+
+// What the conditions mean, in the README's words. These call none of the code above, so that a
+// slip there can't change the claims too.
+
+pub spec fn Condition.holds_of(self, new: Event, first: Event, latest: Event) -> Bool {
+  match self {
+    :one_of(field, values) => field.value_in(new, first, latest) is some(v) and values.has(v)
+    :none_of(field, values) => field.value_in(new, first, latest) is some(v) and not values.has(v)
+    :same(a, b) | :different(a, b) => {
+      left = a.value_in(new, first, latest) else return false
+      right = b.value_in(new, first, latest) else return false
+      (left == right) == (self is :same(_, _))
+    }
+    :within(limit, :first) => new.at - first.at <= limit
+    :within(limit, :latest) => new.at - latest.at <= limit
+    :beyond(limit, :first) => new.at - first.at > limit
+    :beyond(limit, :latest) => new.at - latest.at > limit
+  }
+}
+
+pub spec fn Field.value_in(self, new: Event, first: Event, latest: Event) -> Text? {
+  event = if @is_of_new() { new } else if self is :first_kind | :first(_) { first } else { latest }
+  if self is :new(name) | :first(name) | :latest(name) {
+    event.attributes.get(name)
+  } else {
+    event.kind
+  }
+}
+
+pub spec fn Field.is_of_new(self) -> Bool { self is :new_kind | :new(_) }
+
+pub spec fn Condition.names_episode(self) -> Bool {
+  if self is :one_of(field, _) | :none_of(field, _) { return not field.is_of_new() }
+  if self is :same(a, b) | :different(a, b) { return not (a.is_of_new() and b.is_of_new()) }
+  true
 }

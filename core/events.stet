@@ -18,6 +18,8 @@ pub fn Event.new(id: Str, at: Moment, kind: Str, attributes: [(Str, Str)] = []) 
 
 // Arrival plays no part in the order, or a late event could group differently from a punctual one.
 pub fn Event.is_before(self, other: Event) -> Bool {
+  claim result == ((@at, @sequence, @id) < (other.at, other.sequence, other.id))
+
   if @at != other.at { return @at < other.at }
   if @sequence != other.sequence { return @sequence < other.sequence }
   @id < other.id

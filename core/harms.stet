@@ -19,6 +19,34 @@ pub proof fn limits_are_kept(line: Timeline, position: Size) {
   counts_are_real(line, position)
 }
 
+// No event joins an episode against the rule's conditions, which go by the earliest and the latest
+// of the events that the episode then had.
+pub proof fn conditions_are_met(line: Timeline, first: Size, latest: Size, joining: Size) {
+  require first <= latest < joining < line.entries.size
+  require are_together(line.entries, first, joining), are_together(line.entries, latest, joining)
+  require every other in 0..joining {
+    if are_together(line.entries, other, joining) { first <= other <= latest }
+  }
+
+  claim line.entries[joining].choice is some(choice)
+    and line.rules.list.value.get(choice.rule) is some(rule)
+    and rule.action.joins()
+    and every condition in rule.when {
+      condition.holds_of(
+        line.entries[joining].event,
+        line.entries[first].event,
+        line.entries[latest].event,
+      )
+    }
+
+  one_step(line, joining)
+  heads_are_last(line, joining)
+  first_begins(line, joining)
+  prove line.entries[joining].supersedes == latest
+  prove line.entries[latest].standing.first == first
+  prove is_placed(line.rules, line.entries[..joining], line.entries[joining])
+}
+
 // Once an episode has been replaced, no event joins it.
 pub proof fn replaced_stays_ended(line: Timeline, replacing: Size, later: Size) {
   require replacing <= later < line.entries.size
@@ -31,6 +59,10 @@ pub proof fn replaced_stays_ended(line: Timeline, replacing: Size, later: Size) 
   if line.entries[replacing].supersedes is some(head) {
     nothing_follows(line, replacing, head, later + 1)
   }
+}
+
+spec fn are_together(entries: [Entry], a: Int, b: Int) -> Bool {
+  entries.get(a)?.standing.first == entries.get(b)?.standing.first
 }
 
 spec fn members(entries: [Entry], first: Int) -> Int {
@@ -70,6 +102,15 @@ proof fn one_step(line: Timeline, position: Size) {
   }
 
   prove is_placed(line.rules, line.entries[..position], entry)
+}
+
+proof fn first_begins(line: Timeline, position: Size) {
+  require position < line.entries.size
+  claim are_together(line.entries, line.entries[position].standing.first, position)
+  decreases position
+
+  one_step(line, position)
+  if line.entries[position].supersedes is some(head) { first_begins(line, head) }
 }
 
 proof fn heads_are_last(line: Timeline, count: Size) {

@@ -92,8 +92,7 @@ fn Rule.has_negative_duration(self) -> Bool {
 // Whether the event meets those of the rule's conditions that look at no episode.
 pub fn Rule.suits(self, event: Event) -> Bool {
   claim result == every condition in @when {
-    condition.needs_episode()
-      or Compared { new: event, first: event, latest: event }.meets(condition)
+    condition.names_episode() or condition.holds_of(event, event, event)
   }
 
   @unsuited_by(event) is none
@@ -107,11 +106,16 @@ pub fn Rule.unsuited_by(self, event: Event) -> Size? {
 
 // Whether the rule applies only by way of some episode. One that starts an episode needn't.
 pub fn Rule.needs_episode(self) -> Bool {
+  claim result
+    == not (@action is :starts(_) and every condition in @when { not condition.names_episode() })
+
   @action is not :starts(_) or @when.any(condition => condition.needs_episode())
 }
 
 // Whether the event becomes part of an episode that's already there.
 pub fn Action.joins(self) -> Bool {
+  claim result == (self is :continues(_) | :reopens(_, _))
+
   match self {
     :continues(_) | :reopens(_, _) => true
     :starts(_) | :replaces(_, _) => false

@@ -92,7 +92,9 @@ pub spec fn Standing.admits(self, rule: Rule, rule_index: Size, compared: Compar
   }
 
   is_in_time
-    and (every condition in rule.when { compared.meets(condition) })
+    and (every condition in rule.when {
+      condition.holds_of(compared.new, compared.first, compared.latest)
+    })
     and (if rule.max_events is some(limit) { @size + 1 <= limit } else { true })
     and (if rule.max_uses is some(limit) { @uses_of(rule_index) + 1 <= limit } else { true })
 }

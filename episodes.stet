@@ -57,6 +57,8 @@ Conflict is Shown {
 }
 
 pub fn History.new(take table: Rules) -> History {
+  claim identical(result.timeline.rules, old table) and result.size() == 0
+
   History { timeline: Timeline.new(table), stamps: Map() }
 }
 

@@ -64,9 +64,31 @@ InvalidRules is Shown {
 
 // Earlier rules win. An event that no rule applies to starts an episode with the default window.
 pub fn Rules.new(take list: List<Rule>, default_window: Duration) -> Rules fails InvalidRules {
+  spec given = old list
+
+  claim if succeeds {
+    identical(result.list.value, given) and result.default_window == default_window
+  }
+
+  claim succeeds
+    == (default_window >= 0s
+      and (every rule in given { rule.is_valid() })
+      and every j in 0..given.size {
+        every i in 0..j { given[i].name != given[j].name }
+      })
+
   if default_window < 0s { fail :negative_default_window }
   var names = Set<Text>(), longest_window = default_window, longest_grace = 0s
-  for rule in list {
+  for done, rule in list {
+    invariant every name: Text {
+      names.has(name) == any i in 0..done { list[i].name == name }
+    }
+
+    invariant every i in 0..done { list[i].is_valid() }
+    invariant every j in 0..done {
+      every i in 0..j { list[i].name != list[j].name }
+    }
+
     if names.has(rule.name) { fail :repeated_name(rule.name) }
     names.add(rule.name)
     if rule.has_negative_duration() { fail :negative_duration(rule.name) }
@@ -77,6 +99,22 @@ pub fn Rules.new(take list: List<Rule>, default_window: Duration) -> Rules fails
   }
 
   Rules { list: Frozen.of(list), default_window, longest_window, longest_grace }
+}
+
+// It has no negative duration, and has count limits only if it joins episodes.
+pub spec fn Rule.is_valid(self) -> Bool {
+  has_no_limit = @max_events is none and @max_uses is none
+  has_valid_action = match @action {
+    :continues(:keeps) | :continues(:closes) => true
+    :continues(:extends(length)) => length >= 0s
+    :reopens(limit, length) => limit >= 0s and length >= 0s
+    :starts(length) | :replaces(none, length) => length >= 0s and has_no_limit
+    :replaces(some(limit), length) => limit >= 0s and length >= 0s and has_no_limit
+  }
+
+  has_valid_action and every condition in @when {
+    if condition is :within(limit, _) | :beyond(limit, _) { limit >= 0s }
+  }
 }
 
 pub spec fn Rule.is_bounded_by(self, window: Duration, grace: Duration) -> Bool {

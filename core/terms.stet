@@ -90,6 +90,36 @@ pub spec fn lists_live_heads(rules: Rules, entries: [Entry], heads: [Size]) -> B
     }
 }
 
+// Each event leaves its episode with the window that its rule gives, or else with the default one.
+// This is the README's table of actions.
+pub proof fn windows_follow_rules(line: Timeline, position: Size) {
+  require position < line.entries.size
+
+  spec entry = line.entries[position]
+  spec at = entry.event.at
+  spec until = entry.standing.open_until
+
+  claim if entry.choice is some(choice) {
+    line.rules.list.value.get(choice.rule) is some(rule)
+      and entry.standing.was_closed == (rule.action is :continues(:closes))
+      and match rule.action {
+        :starts(length) | :reopens(_, length) | :replaces(_, length) => until == at + length
+        :continues(:closes) => until == at
+        :continues(:keeps) =>
+          choice.head is some(head) and until == line.entries[head].standing.open_until
+        :continues(:extends(length)) => choice.head is some(head)
+          and until == max(line.entries[head].standing.open_until, at + length)
+      }
+  } else {
+    until == at + line.rules.default_window and not entry.standing.was_closed
+  }
+
+  prove is_placed(line.rules, line.entries[..position], entry)
+  if entry.supersedes is some(head) {
+    prove is_placed(line.rules, line.entries[..head], line.entries[head])
+  }
+}
+
 // Only one timeline has a given set of events.
 pub proof fn events_decide_all(a: Timeline, b: Timeline) {
   require identical(a.rules, b.rules)

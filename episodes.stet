@@ -124,6 +124,14 @@ pub fn History.add(edit self, take event: Event) -> Report? fails Conflict {
 
   claim identical(@timeline.rules, old @timeline.rules)
 
+  claim if succeeds and result is some(report) {
+    every position, entry in @timeline.entries {
+      if entry.event.id == old event.id {
+        report.placement == grouping.placement_at(@timeline, position)
+      }
+    }
+  }
+
   if @is_repeat(event) { return none }
   position = @timeline.position_for(event)
   before = Tail(@timeline, position)
@@ -138,12 +146,19 @@ pub fn History.size(self) -> Size { @timeline.entries.size }
 
 pub fn History.event(self, id: Str) -> read Event? {
   from self
+  claim (result is not none) == @has_id(id)
+  claim if result is some(event) { event.id == id and @holds(event) }
 
   @timeline.entries[try @position_of(id)].event
 }
 
 // Where an event is now, or none if there's no such event.
 pub fn History.placement(self, id: Str) -> Placement? {
+  claim (result is not none) == @has_id(id)
+  claim every position, entry in @timeline.entries {
+    if entry.event.id == id { result == grouping.placement_at(@timeline, position) }
+  }
+
   grouping.placement(@timeline, try @position_of(id))
 }
 
@@ -154,6 +169,11 @@ pub fn History.explain(self, id: Str) -> Explanation? {
 
 // Every event's placement, in time order.
 pub fn History.placements(self) -> List<Placement> {
+  claim result.size == @size()
+  claim every position in 0..@size() {
+    result[position] == grouping.placement_at(@timeline, position)
+  }
+
   List.filled_by(@size(), position => grouping.placement(@timeline, position))
 }
 

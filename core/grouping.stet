@@ -1,5 +1,5 @@
 // A timeline as its user sees it: episodes and placements, which name events by their ids.
-import ./timeline { Timeline }
+import ./timeline { Timeline, placed_as_chosen }
 
 pub type Outcome = started | continued | reopened | replaced(episode: Text)
 
@@ -43,6 +43,10 @@ pub data Episode {
 }
 
 pub fn placement(timeline: Timeline, position: Size) -> Placement {
+  require position < timeline.entries.size
+  claim result == placement_at(timeline, position)
+
+  proof placed_as_chosen(timeline, position)
   entry = timeline.entries[position]
   episode = episode_id(timeline, position)
   some(choice) = entry.choice
@@ -59,6 +63,31 @@ pub fn placement(timeline: Timeline, position: Size) -> Placement {
   }
 
   Placement { event: entry.event.id, episode, outcome, rule: rule.name }
+}
+
+// What the rule and the episode that were chosen for an event come to, in a user's terms.
+pub spec fn placement_at(timeline: Timeline, position: Int) -> Placement? {
+  entry = try timeline.entries.get(position)
+  event = entry.event.id
+  some(choice) = entry.choice
+    else return Placement { event, episode: event, outcome: :started, rule: none }
+
+  rule = try timeline.rules.list.value.get(choice.rule)
+  begun = Placement { event, episode: event, outcome: :started, rule: rule.name }
+  if rule.action is :starts(_) { return begun }
+
+  chosen = try episode_at(timeline, try choice.head)
+  match rule.action {
+    :continues(_) => Placement { ..begun, episode: chosen, outcome: :continued }
+    :reopens(_, _) => Placement { ..begun, episode: chosen, outcome: :reopened }
+    else => Placement { ..begun, outcome: :replaced(chosen) }
+  }
+}
+
+// The id of the first event in the episode that this position is in.
+pub spec fn episode_at(timeline: Timeline, position: Int) -> Text? {
+  entry = try timeline.entries.get(position)
+  (try timeline.entries.get(entry.standing.first)).event.id
 }
 
 // The id of the episode that the event at this position is in.

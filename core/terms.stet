@@ -90,6 +90,30 @@ pub spec fn lists_live_heads(rules: Rules, entries: [Entry], heads: [Size]) -> B
     }
 }
 
+// An event joins or replaces the very episode that was chosen for it, and otherwise touches none.
+pub proof fn placed_as_chosen(line: Timeline, position: Size) {
+  require position < line.entries.size
+
+  spec entry = line.entries[position]
+
+  claim if entry.choice is some(choice) {
+    line.rules.list.value.get(choice.rule) is some(rule)
+      and if rule.action is :starts(_) {
+        entry.supersedes is none and entry.standing.first == position
+      } else {
+        choice.head is some(head)
+          and head < position
+          and entry.supersedes == head
+          and entry.standing.first
+            == if rule.action.joins() { line.entries[head].standing.first } else { position }
+      }
+  } else {
+    entry.supersedes is none and entry.standing.first == position
+  }
+
+  prove is_placed(line.rules, line.entries[..position], entry)
+}
+
 // Each event leaves its episode with the window that its rule gives, or else with the default one.
 // This is the README's table of actions.
 pub proof fn windows_follow_rules(line: Timeline, position: Size) {

@@ -185,6 +185,11 @@ pub fn History.episodes(self) -> List<Episode> {
     any episode in result { grouping.is_home_of(@timeline, position, episode) }
   }
 
+  // They're the episodes that `episode` finds, in the order of their first events.
+  claim every episode in result { episode == grouping.episode_named(@timeline, episode.id) }
+  claim result.map(episode => episode.id)
+    == grouping.beginnings(@timeline, @size()).map(first => @timeline.entries[first].event.id)
+
   prove every j in 0..@size() {
     every i in 0..j {
       @timeline.entries[i].event.id != @timeline.entries[j].event.id
@@ -197,6 +202,8 @@ pub fn History.episodes(self) -> List<Episode> {
 // The episode with this id, or none if there isn't one. For an event's episode, look up its
 // placement first.
 pub fn History.episode(self, id: Str) -> Episode? {
+  claim result == grouping.episode_named(@timeline, id)
+
   grouping.episode_begun_at(@timeline, try @position_of(id))
 }
 

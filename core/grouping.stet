@@ -1,5 +1,9 @@
 // A timeline as its user sees it: episodes and placements, which name events by their ids.
-import ./timeline { Timeline, placed_as_chosen }
+part listing
+
+import ./timeline {
+  Entry, Timeline, first_begins, heads_are_last, is_head, one_step, placed_as_chosen,
+}
 
 pub type Outcome = started | continued | reopened | replaced(episode: Text)
 
@@ -107,6 +111,26 @@ pub fn episodes_from(timeline: Timeline, start: Size) -> List<Episode> {
     any episode in result { is_home_of(timeline, position, episode) }
   }
 
+  claim every episode in result {
+    any first in 0..timeline.entries.size {
+      is_touched(timeline, first, start, timeline.entries.size)
+        and episode == episode_within(timeline, first, start, timeline.entries.size)
+    }
+  }
+
+  claim every first in 0..timeline.entries.size {
+    if is_touched(timeline, first, start, timeline.entries.size) {
+      any episode in result {
+        episode == episode_within(timeline, first, start, timeline.entries.size)
+      }
+    }
+  }
+
+  claim if start == 0 {
+    result.map(episode => episode.id)
+      == beginnings(timeline, timeline.entries.size).map(first => timeline.entries[first].event.id)
+  }
+
   var found = Map<Size, Episode>()
   for position in start..timeline.entries.size {
     invariant every id: Text {
@@ -123,6 +147,17 @@ pub fn episodes_from(timeline: Timeline, start: Size) -> List<Episode> {
         and episode.events.has(timeline.entries[done].event.id)
     }
 
+    invariant every first: Size {
+      found.has(first) == is_touched(timeline, first, start, position)
+    }
+
+    invariant every first, episode in found {
+      episode == episode_within(timeline, first, start, position)
+    }
+
+    invariant if start == 0 { found.keys() == beginnings(timeline, position) }
+
+    proof one_more(timeline, start, position)
     entry = timeline.entries[position]
     first = entry.standing.first
     if first == position and entry.supersedes is some(head) {
@@ -153,12 +188,18 @@ pub spec fn is_home_of(timeline: Timeline, position: Int, episode: Episode) -> B
 
 // The episode that the event at this position began, if it began one.
 pub fn episode_begun_at(timeline: Timeline, first: Size) -> Episode? {
+  require first < timeline.entries.size
+  claim result == episode_within(timeline, first, 0, timeline.entries.size)
+
   if timeline.entries[first].standing.first != first { return none }
 
   var head = first, events: List<Text> = [timeline.entries[first].event.id]
   while timeline.successor(head) is some(next) {
+    invariant head < timeline.entries.size and timeline.entries[head].standing.first == first
+    invariant events == ids_in(timeline.entries[..head + 1], first)
     decreases timeline.entries.size - head
 
+    proof up_to_successor(timeline, head, next)
     entry = timeline.entries[next]
     if entry.standing.first != first {
       return Episode { ..outline(timeline, head), events, ending: :replaced(entry.event.id) }
@@ -168,6 +209,7 @@ pub fn episode_begun_at(timeline: Timeline, first: Size) -> Episode? {
     head = next
   }
 
+  proof as_head_left_it(timeline, head, timeline.entries.size)
   Episode { ..outline(timeline, head), events }
 }
 

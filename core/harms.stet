@@ -76,7 +76,7 @@ spec fn added_by(entries: [Entry], first: Int, rule: Int) -> Int {
 }
 
 // An entry either begins an episode, or joins one at its head by a rule that admits it.
-proof fn one_step(line: Timeline, position: Size) {
+pub proof fn one_step(line: Timeline, position: Size) {
   require position < line.entries.size
 
   spec entry = line.entries[position]
@@ -104,7 +104,7 @@ proof fn one_step(line: Timeline, position: Size) {
   prove is_placed(line.rules, line.entries[..position], entry)
 }
 
-proof fn first_begins(line: Timeline, position: Size) {
+pub proof fn first_begins(line: Timeline, position: Size) {
   require position < line.entries.size
   claim are_together(line.entries, line.entries[position].standing.first, position)
   decreases position
@@ -113,7 +113,7 @@ proof fn first_begins(line: Timeline, position: Size) {
   if line.entries[position].supersedes is some(head) { first_begins(line, head) }
 }
 
-proof fn heads_are_last(line: Timeline, count: Size) {
+pub proof fn heads_are_last(line: Timeline, count: Size) {
   require count <= line.entries.size
   claim every later in 0..count {
     every head in 0..later {

@@ -123,7 +123,20 @@ pub fn Timeline.heads_before(self, position: Size) -> List<Size> {
 
 // The position of the next event that joined or replaced this one's episode, if there is one.
 pub fn Timeline.successor(self, position: Size) -> Size? {
-  claim if result is some(later) { position < later < @entries.size }
+  require position < @entries.size
+  claim if result is some(later) {
+    position < later < @entries.size and @entries[later].supersedes == position
+  } else {
+    is_head(@entries, position)
+  }
+
+  prove every later in 0..@entries.size {
+    if @entries[later].supersedes == position {
+      is_in_reach(@rules, @entries[position], @entries[later].event.at)
+    }
+  } by {
+    prove is_placed(@rules, @entries[..later], @entries[later])
+  }
 
   for later in position + 1..@entries.size {
     if @entries[later].supersedes == position { return later }

@@ -8,7 +8,20 @@ import ./core/explanations
 import ./core/grouping
 import ./core/reports { Tail }
 import ./core/rules
-import ./core/timeline { Timeline }
+import ./core/timeline
+import ./core/standing
+
+pub type Obstacle = standing.Obstacle
+
+pub type Compared = conditions.Compared
+
+pub type Standing = standing.Standing
+
+pub type Choice = timeline.Choice
+
+pub type Entry = timeline.Entry
+
+pub type Timeline = timeline.Timeline
 
 pub type Event = events.Event
 
@@ -125,11 +138,8 @@ pub fn History.add(edit self, take event: Event) -> Report? fails Conflict {
   claim identical(@timeline.rules, old @timeline.rules)
 
   claim if succeeds and result is some(report) {
-    every position, entry in @timeline.entries {
-      if entry.event.id == old event.id {
-        report.placement == grouping.placement_at(@timeline, position)
-      }
-    }
+    report.placement == grouping.placement_named(@timeline, old event.id)
+      and report.has_regrouped(old @timeline, @timeline)
   }
 
   if @is_repeat(event) { return none }
@@ -138,7 +148,14 @@ pub fn History.add(edit self, take event: Event) -> Report? fails Conflict {
 
   @stamps[event.id] = Stamp { at: event.at, sequence: event.sequence }
   @timeline.insert(event)
-  reports.compare(before, Tail(@timeline, position))
+  after = Tail(@timeline, position)
+  report = reports.compare(before, after)
+
+  prove (old @timeline).has_distinct_ids()
+  prove @timeline.has_distinct_ids()
+  prove reports.differ_from(old @timeline, @timeline, position)
+  proof reports.only_the_tail_regroups(old @timeline, @timeline, position, before, after, report)
+  report
 }
 
 // The number of events.
@@ -155,9 +172,7 @@ pub fn History.event(self, id: Str) -> read Event? {
 // Where an event is now, or none if there's no such event.
 pub fn History.placement(self, id: Str) -> Placement? {
   claim (result is not none) == @has_id(id)
-  claim every position, entry in @timeline.entries {
-    if entry.event.id == id { result == grouping.placement_at(@timeline, position) }
-  }
+  claim result == grouping.placement_named(@timeline, id)
 
   grouping.placement(@timeline, try @position_of(id))
 }

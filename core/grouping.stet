@@ -69,6 +69,10 @@ pub fn placement(timeline: Timeline, position: Size) -> Placement {
   Placement { event: entry.event.id, episode, outcome, rule: rule.name }
 }
 
+pub spec fn placement_named(timeline: Timeline, id: Str) -> Placement? {
+  placement_at(timeline, try timeline.entries.find_where(entry => entry.event.id == id))
+}
+
 // What the rule and the episode that were chosen for an event come to, in a user's terms.
 pub spec fn placement_at(timeline: Timeline, position: Int) -> Placement? {
   entry = try timeline.entries.get(position)

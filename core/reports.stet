@@ -1,6 +1,8 @@
 // What adding an event changed, found by comparing the end of the timeline before and after.
-import ./grouping { Episode, Placement }
-import ./timeline { Timeline }
+part differences
+
+import ./grouping { Episode, Placement, placement_at, placement_named }
+import ./timeline { Timeline, placed_as_chosen }
 
 // An event that was already there, and is now placed differently.
 pub data Change { before: Placement, after: Placement }
@@ -26,6 +28,8 @@ pub data Report {
 pub type Tail { placements: List<Placement>, episodes: Map<Text, Episode> }
 
 pub fn Tail.new(timeline: Timeline, start: Size) -> Tail {
+  claim result.has_placements_of(timeline, start)
+
   count = timeline.entries.size - start
   Tail {
     placements: List.filled_by(count, n => grouping.placement(timeline, start + n)),
@@ -36,6 +40,8 @@ pub fn Tail.new(timeline: Timeline, start: Size) -> Tail {
 // Both tails start at the new event's position, so it's the first of `after`.
 pub fn compare(before: Tail, after: Tail) -> Report {
   require after.placements.size == before.placements.size + 1
+  claim result.placement == after.placements[0]
+  claim result.has_changes_between(before.placements, after.placements)
 
   var report = Report {
     placement: after.placements[0],
@@ -46,6 +52,8 @@ pub fn compare(before: Tail, after: Tail) -> Report {
   }
 
   for n, was in before.placements {
+    invariant report.has_changes_between(before.placements[..n], after.placements[..n + 1])
+
     now = after.placements[n + 1]
     if was != now { report.regrouped.push(Change { before: was, after: now }) }
   }

@@ -41,6 +41,12 @@ pub spec fn Timeline.ties_with(self, event: Event) -> Bool {
   }
 }
 
+pub spec fn Timeline.has_distinct_ids(self) -> Bool {
+  every j in 0..@entries.size {
+    every i in 0..j { @entries[i].event.id != @entries[j].event.id }
+  }
+}
+
 pub fn Timeline.new(take rules: Rules) -> Timeline { Timeline { rules, entries: [], heads: [] } }
 
 // The number of entries that come before this event.

@@ -1,0 +1,93 @@
+// What it means for a report to be right, and why comparing the two tails is enough.
+part of reports
+
+// It names each event that's placed differently, with both placements, and no other. They're in
+// time order, so none is named twice.
+pub spec fn Report.has_regrouped(self, before: Timeline, after: Timeline) -> Bool {
+  (every change: Change {
+    @regrouped.has(change)
+      == (change.before != change.after
+        and change.before == placement_named(before, change.before.event)
+        and change.after == placement_named(after, change.before.event))
+  })
+    and every j in 0..@regrouped.size {
+      every i in 0..j {
+        comes_first(before, @regrouped[i].before.event, @regrouped[j].before.event)
+      }
+    }
+}
+
+// It names the episode once, in the right list, if that's new, altered or gone, and otherwise not
+// at all.
+pub spec fn Report.accounts_for(self, id: Text, was: Episode?, now: Episode?) -> Bool {
+  @created.count_of(id) == Int(was is none and now is not none)
+    and @altered.count_of(id) == Int(was is not none and now is not none and was != now)
+    and @dissolved.count_of(id) == Int(was is not none and now is none)
+}
+
+pub spec fn comes_first(line: Timeline, a: Text, b: Text) -> Bool {
+  any j in 0..line.entries.size {
+    line.entries[j].event.id == b and any i in 0..j { line.entries[i].event.id == a }
+  }
+}
+
+// The timelines have the same entries before `start`, where `after` has one more event.
+pub spec fn differ_from(before: Timeline, after: Timeline, start: Int) -> Bool {
+  0 <= start <= before.entries.size
+    and after.entries.size == before.entries.size + 1
+    and identical(before.rules, after.rules)
+    and before.has_distinct_ids()
+    and after.has_distinct_ids()
+    and identical(before.entries[..start], after.entries[..start])
+    and every i in start..before.entries.size {
+      before.entries[i].event.id == after.entries[i + 1].event.id
+    }
+}
+
+pub spec fn Tail.has_placements_of(self, line: Timeline, start: Int) -> Bool {
+  @placements.size == line.entries.size - start
+    and every n in 0..@placements.size { @placements[n] == placement_at(line, start + n) }
+}
+
+pub spec fn Report.has_changes_between(self, before: [Placement], after: [Placement]) -> Bool {
+  after.size == before.size + 1
+    and (every change: Change {
+      @regrouped.has(change)
+        == (change.before != change.after and any n in 0..before.size {
+          change.before == before[n] and change.after == after[n + 1]
+        })
+    })
+    and every j in 0..@regrouped.size {
+      every i in 0..j {
+        any n in 0..before.size {
+          @regrouped[j].before == before[n] and any m in 0..n { @regrouped[i].before == before[m] }
+        }
+      }
+    }
+}
+
+pub proof fn only_the_tail_regroups(
+  before: Timeline,
+  after: Timeline,
+  start: Size,
+  was: Tail,
+  now: Tail,
+  report: Report,
+) {
+  require differ_from(before, after, start)
+  require was.has_placements_of(before, start), now.has_placements_of(after, start)
+  require report.has_changes_between(was.placements, now.placements)
+  claim report.has_regrouped(before, after)
+
+  prove every i in 0..start { placement_at(before, i) == placement_at(after, i) } by {
+    placed_as_chosen(before, i)
+  }
+
+  prove every i in 0..before.entries.size {
+    placement_named(before, before.entries[i].event.id) == placement_at(before, i)
+  }
+
+  prove every i in 0..after.entries.size {
+    placement_named(after, after.entries[i].event.id) == placement_at(after, i)
+  }
+}

@@ -140,6 +140,13 @@ pub fn History.add(edit self, take event: Event) -> Report? fails Conflict {
   claim if succeeds and result is some(report) {
     report.placement == grouping.placement_named(@timeline, old event.id)
       and report.has_regrouped(old @timeline, @timeline)
+      and every id: Text {
+        report.accounts_for(
+          id,
+          grouping.episode_named(old @timeline, id),
+          grouping.episode_named(@timeline, id),
+        )
+      }
   }
 
   if @is_repeat(event) { return none }
@@ -155,6 +162,16 @@ pub fn History.add(edit self, take event: Event) -> Report? fails Conflict {
   prove @timeline.has_distinct_ids()
   prove reports.differ_from(old @timeline, @timeline, position)
   proof reports.only_the_tail_regroups(old @timeline, @timeline, position, before, after, report)
+  prove every id: Text {
+    report.accounts_for(
+      id,
+      grouping.episode_named(old @timeline, id),
+      grouping.episode_named(@timeline, id),
+    )
+  } by {
+    reports.only_the_tail_alters(old @timeline, @timeline, position, report, id)
+  }
+
   report
 }
 

@@ -91,3 +91,51 @@ pub proof fn only_the_tail_regroups(
     placement_named(after, after.entries[i].event.id) == placement_at(after, i)
   }
 }
+
+// What the entries from `start` on have of the episode with this id, if they touch it.
+pub spec fn part_named(line: Timeline, start: Int, id: Str) -> Episode? {
+  first = try line.entries.find_where(entry => entry.event.id == id)
+  if not is_touched(line, first, start, line.entries.size) { return none }
+  episode_within(line, first, start, line.entries.size)
+}
+
+pub spec fn Tail.has_episodes_of(self, line: Timeline, start: Int) -> Bool {
+  every id: Text { @episodes.get(id) == part_named(line, start, id) }
+}
+
+// Like `accounts_for`, but of what the two tails have of an episode.
+pub spec fn Report.accounts_for_part(self, id: Text, was: Episode?, now: Episode?) -> Bool {
+  is_new = was is none and now is some(part) and part.events.first() == part.id
+  is_gone = now is none and was is some(part) and part.events.first() == part.id
+  @created.count_of(id) == Int(is_new)
+    and @altered.count_of(id) == Int(was != now and not is_new and not is_gone)
+    and @dissolved.count_of(id) == Int(is_gone)
+}
+
+pub proof fn only_the_tail_alters(
+  before: Timeline,
+  after: Timeline,
+  start: Size,
+  report: Report,
+  id: Text,
+) {
+  require differ_from(before, after, start)
+  require report.accounts_for_part(id, part_named(before, start, id), part_named(after, start, id))
+  claim report.accounts_for(id, episode_named(before, id), episode_named(after, id))
+
+  if before.entries[..start].find_where(entry => entry.event.id == id) is some(first) {
+    prove before.entries.find_where(entry => entry.event.id == id) == first
+    prove after.entries.find_where(entry => entry.event.id == id) == first
+    prove episode_within(before, first, 0, start) == episode_within(after, first, 0, start)
+    grouping.begun_before(before, first, start)
+    grouping.begun_before(after, first, start)
+  } else {
+    if before.entries.find_where(entry => entry.event.id == id) is some(first) {
+      grouping.begun_within(before, first, start)
+    }
+
+    if after.entries.find_where(entry => entry.event.id == id) is some(first) {
+      grouping.begun_within(after, first, start)
+    }
+  }
+}

@@ -196,3 +196,66 @@ proof fn as_replaced(line: Timeline, head: Size, replacing: Size, end: Int) {
     heads_are_last(line, end - 1)
   }
 }
+
+// The entries from `start` on have all of an episode that began among them.
+pub proof fn begun_within(line: Timeline, first: Int, start: Int) {
+  require 0 <= start <= first < line.entries.size
+
+  spec end = line.entries.size
+
+  claim episode_within(line, first, start, end) == episode_within(line, first, 0, end)
+  claim if episode_within(line, first, start, end) is some(part) {
+    is_touched(line, first, start, end) and part.events.first() == part.id
+  }
+
+  prove touches(line.entries, first, line.entries[first].standing.first)
+  prove ids_in(line.entries[..start], first).size == 0
+  prove ids_in(line.entries[start..first], first).size == 0
+  prove line.entries[start..]
+    == line.entries[start..first] + [line.entries[first]] + line.entries[first + 1..]
+}
+
+// They add to an episode that began before them, and change it if they touch it at all.
+pub proof fn begun_before(line: Timeline, first: Int, start: Int) {
+  require 0 <= first < start <= line.entries.size, line.has_distinct_ids()
+
+  spec end = line.entries.size
+  spec whole = episode_within(line, first, 0, end)
+
+  claim if episode_within(line, first, 0, start) is some(early) {
+    episode_within(line, first, start, end) is some(part)
+      and part.events.first() != part.id
+      and whole == Episode { ..part, events: early.events + part.events }
+      and (whole == early) == not is_touched(line, first, start, end)
+  } else {
+    whole is none and episode_within(line, first, start, end) is none
+  }
+
+  touching_shows(line, first, start, end)
+  prove ids_in(line.entries, first)
+    == ids_in(line.entries[..start], first) + ids_in(line.entries[start..], first)
+}
+
+proof fn touching_shows(line: Timeline, first: Int, start: Int, end: Int) {
+  require 0 <= first < start <= end <= line.entries.size
+
+  spec (early, late) = (line.entries[..start], line.entries[..end])
+  spec added = ids_in(line.entries[start..end], first).size
+
+  claim if is_touched(line, first, start, end) {
+    added > 0
+      or (ending_of(late, first) is :replaced(_) and ending_of(early, first) is not :replaced(_))
+  } else {
+    added == 0
+      and ending_of(late, first) == ending_of(early, first)
+      and window_end(late, first) == window_end(early, first)
+  }
+
+  decreases end
+
+  if end > start {
+    touching_shows(line, first, start, end - 1)
+    one_step(line, end - 1)
+    if line.entries[end - 1].supersedes is some(head) { as_head_left_it(line, head, end - 1) }
+  }
+}

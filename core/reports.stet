@@ -1,7 +1,9 @@
 // What adding an event changed, found by comparing the end of the timeline before and after.
 part differences
 
-import ./grouping { Episode, Placement, placement_at, placement_named }
+import ./grouping {
+  Episode, Placement, episode_named, episode_within, is_touched, placement_at, placement_named,
+}
 import ./timeline { Timeline, placed_as_chosen }
 
 // An event that was already there, and is now placed differently.
@@ -29,6 +31,7 @@ pub type Tail { placements: List<Placement>, episodes: Map<Text, Episode> }
 
 pub fn Tail.new(timeline: Timeline, start: Size) -> Tail {
   claim result.has_placements_of(timeline, start)
+  claim if timeline.has_distinct_ids() { result.has_episodes_of(timeline, start) }
 
   count = timeline.entries.size - start
   Tail {
@@ -42,6 +45,9 @@ pub fn compare(before: Tail, after: Tail) -> Report {
   require after.placements.size == before.placements.size + 1
   claim result.placement == after.placements[0]
   claim result.has_changes_between(before.placements, after.placements)
+  claim every id: Text {
+    result.accounts_for_part(id, before.episodes.get(id), after.episodes.get(id))
+  }
 
   var report = Report {
     placement: after.placements[0],
@@ -59,6 +65,14 @@ pub fn compare(before: Tail, after: Tail) -> Report {
   }
 
   for id, now in after.episodes {
+    invariant every other: Text {
+      if after.episodes.has(other) and not _rest.has(other) {
+        report.accounts_for_part(other, before.episodes.get(other), after.episodes.get(other))
+      } else {
+        report.accounts_for_part(other, none, none)
+      }
+    }
+
     if before.episodes.get(id) is some(was) {
       if was != now { report.altered.push(id) }
     } else if begins_in_tail(now) {
@@ -69,6 +83,14 @@ pub fn compare(before: Tail, after: Tail) -> Report {
   }
 
   for id, was in before.episodes {
+    invariant every other: Text {
+      if after.episodes.has(other) or not _rest.has(other) {
+        report.accounts_for_part(other, before.episodes.get(other), after.episodes.get(other))
+      } else {
+        report.accounts_for_part(other, none, none)
+      }
+    }
+
     if after.episodes.has(id) { continue }
     if begins_in_tail(was) { report.dissolved.push(id) } else { report.altered.push(id) }
   }

@@ -196,6 +196,17 @@ pub fn History.placement(self, id: Str) -> Placement? {
 
 // Why an event is where it is now, or none if there's no such event.
 pub fn History.explain(self, id: Str) -> Explanation? {
+  claim (result is not none) == @has_id(id)
+  claim every position, entry in @timeline.entries {
+    if entry.event.id == id and result is some(explanation) {
+      explanation.placement == grouping.placement_at(@timeline, position)
+        and explanation.open_until == entry.standing.open_until
+        and every check in explanation.checks {
+          any trial: timeline.Choice { check.is_true_of(@timeline, position, trial) }
+        }
+    }
+  }
+
   explanations.explain(@timeline, try @position_of(id))
 }
 

@@ -1,10 +1,12 @@
 // Why an event went where it did. This is worked out on request, with the tests that placed it.
-part wording
+part reasons, wording
 
 import ./conditions { Compared, Condition }
-import ./grouping { Placement }
-import ./standing { Obstacle }
-import ./timeline { Timeline }
+import ./events { Event }
+import ./grouping { Placement, episode_at }
+import ./rules { Rule }
+import ./standing { Obstacle, Standing }
+import ./timeline { Choice, Timeline, fits, is_live, outranks }
 
 // What a condition looked at. A value is none if the attribute is missing.
 pub type Found = value(Text?) | values(Text?, Text?) | gap(Duration)
@@ -39,6 +41,13 @@ pub data Explanation {
 }
 
 pub fn explain(line: Timeline, position: Size) -> Explanation {
+  require position < line.entries.size
+  claim result.placement == grouping.placement_at(line, position)
+  claim result.open_until == line.entries[position].standing.open_until
+  claim every check in result.checks {
+    any trial: Choice { check.is_true_of(line, position, trial) }
+  }
+
   placement = grouping.placement(line, position)
   heads = line.heads_before(position)
 
@@ -61,6 +70,17 @@ pub fn explain(line: Timeline, position: Size) -> Explanation {
 }
 
 fn try_rule(line: Timeline, position: Size, index: Size, heads: [Size]) -> List<Check> {
+  proved require position < line.entries.size and index < line.rules.list.value.size
+  proved require timeline.lists_live_heads(line.rules, line.entries[..position], heads)
+
+  spec tried = targets(line, position, index, heads)
+
+  claim result.size == tried.size
+  claim every n in 0..tried.size {
+    result[n].is_true_of(line, position, Choice { rule: index, head: tried[n] })
+  }
+
+  prove timeline.is_placed(line.rules, line.entries[..position], line.entries[position])
   entry = line.entries[position]
   event = entry.event
   rule = line.rules.list.value[index]

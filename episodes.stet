@@ -198,12 +198,8 @@ pub fn History.placement(self, id: Str) -> Placement? {
 pub fn History.explain(self, id: Str) -> Explanation? {
   claim (result is not none) == @has_id(id)
   claim every position, entry in @timeline.entries {
-    if entry.event.id == id and result is some(explanation) {
-      explanation.placement == grouping.placement_at(@timeline, position)
-        and explanation.open_until == entry.standing.open_until
-        and every check in explanation.checks {
-          any trial: timeline.Choice { check.is_true_of(@timeline, position, trial) }
-        }
+    if entry.event.id == id {
+      result is some(found) and found.explains(@timeline, position)
     }
   }
 

@@ -42,25 +42,51 @@ pub data Explanation {
 
 pub fn explain(line: Timeline, position: Size) -> Explanation {
   require position < line.entries.size
-  claim result.placement == grouping.placement_at(line, position)
-  claim result.open_until == line.entries[position].standing.open_until
-  claim every check in result.checks {
-    any trial: Choice { check.is_true_of(line, position, trial) }
-  }
+  claim result.explains(line, position)
 
   placement = grouping.placement(line, position)
   heads = line.heads_before(position)
 
   var checks = List<Check>(), is_decided = false
+  spec var trials = List<Choice>()
+  spec choice = line.entries[position].choice
+  prove timeline.is_placed(line.rules, line.entries[..position], line.entries[position])
   for index in 0..line.rules.list.value.size {
-    for check in take try_rule(line, position, index, heads) {
+    invariant are_true_in_order(line, position, checks, trials)
+    invariant every trial: Choice {
+      trials.has(trial) == (trial.rule < index and is_told(line, position, trial))
+    }
+
+    invariant is_decided == (choice is some(chosen) and chosen.rule < index)
+
+    spec tried = targets(line, position, index, heads)
+    proof targets_are_tried(line, position, index, heads)
+    for n, check in take try_rule(line, position, index, heads) {
+      invariant are_true_in_order(line, position, checks, trials)
+      invariant every trial: Choice {
+        trials.has(trial)
+          == (is_told(line, position, trial)
+            and (trial.rule < index or (trial.rule == index and tried[..n].has(trial.head))))
+      }
+
+      invariant is_decided
+        == (choice is some(chosen)
+          and (chosen.rule < index or (chosen.rule == index and tried[..n].has(chosen.head))))
+
+      spec trial = Choice { rule: index, head: tried[n] }
+      prove check.is_true_of(line, position, trial)
+      proof verdict_says_rank(line, position, trial, check)
+      prove is_decided == (choice is some(chosen) and outranks(chosen.rule, chosen.head, trial))
       if not is_decided or check.verdict is :lost_on_rule_order | :lost_on_recency {
         is_decided = is_decided or check.verdict is :chosen
         checks.push(check)
+        spec trials = trials + [trial]
       }
     }
   }
 
+  prove is_account(line, position, checks, trials)
+  proof heads_count_events(line, position, heads)
   Explanation {
     placement,
     open_until: line.entries[position].standing.open_until,

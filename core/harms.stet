@@ -151,7 +151,7 @@ spec fn has_real_counts(rules: Rules, entries: [Entry], standing: Standing) -> B
   }
 }
 
-proof fn counts_are_real(line: Timeline, position: Size) {
+pub proof fn counts_are_real(line: Timeline, position: Size) {
   require position < line.entries.size
   claim has_real_counts(line.rules, line.entries[..position + 1], line.entries[position].standing)
   decreases position

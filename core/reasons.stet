@@ -2,6 +2,53 @@
 // which is what a Choice holds too.
 part of explanations
 
+pub spec fn Explanation.explains(self, line: Timeline, position: Int) -> Bool {
+  entry = line.entries.get(position) else return false
+  @placement == grouping.placement_at(line, position)
+    and @open_until == entry.standing.open_until
+    and (any trials: List<Choice> { is_account(line, position, @checks, trials) })
+    and @omits_episodes == any earlier in line.entries[..position] {
+      not is_in_play(line, position, earlier.standing.first)
+    }
+}
+
+// There's one true check for each trial that should be told, and no other, in order of precedence.
+pub spec fn is_account(line: Timeline, position: Int, checks: [Check], trials: [Choice]) -> Bool {
+  are_true_in_order(line, position, checks, trials)
+    and every trial: Choice { trials.has(trial) == is_told(line, position, trial) }
+}
+
+pub spec fn are_true_in_order(
+  line: Timeline,
+  position: Int,
+  checks: [Check],
+  trials: [Choice],
+) -> Bool {
+  checks.size == trials.size
+    and (every n in 0..checks.size { checks[n].is_true_of(line, position, trials[n]) })
+    and every j in 0..trials.size {
+      every i in 0..j { outranks(trials[i].rule, trials[i].head, trials[j]) }
+    }
+}
+
+// An explanation tells of all that fits, and of all that was tried before the choice.
+pub spec fn is_told(line: Timeline, position: Int, trial: Choice) -> Bool {
+  entry = line.entries.get(position) else return false
+  fits(line.rules, line.entries[..position], trial.rule, trial.head, entry.event)
+    or (is_tried(line, position, trial) and outranks(trial.rule, trial.head, entry.choice))
+}
+
+// A rule is tried on each episode that's in play, or else once, on the event alone.
+pub spec fn is_tried(line: Timeline, position: Int, trial: Choice) -> Bool {
+  entry = line.entries.get(position) else return false
+  rule = line.rules.list.value.get(trial.rule) else return false
+  if rule.suits(entry.event) and rule.needs_episode() and has_live_heads(line, position) {
+    trial.head is some(head) and is_live(line.rules, line.entries[..position], head)
+  } else {
+    trial.head is none
+  }
+}
+
 // The check names this rule and episode, and its verdict on them is true.
 pub spec fn Check.is_true_of(self, line: Timeline, position: Int, trial: Choice) -> Bool {
   opaque
@@ -78,10 +125,100 @@ pub spec fn has_live_heads(line: Timeline, position: Int) -> Bool {
     and any head in 0..position { is_live(line.rules, line.entries[..position], head) }
 }
 
+// Whether the episode that began at `first` was unreplaced and in reach before this position.
+pub spec fn is_in_play(line: Timeline, position: Int, first: Int) -> Bool {
+  0 <= position <= line.entries.size and any head in 0..position {
+    line.entries[head].standing.first == first
+      and is_live(line.rules, line.entries[..position], head)
+  }
+}
+
 // What a rule is tried on, in order.
 spec fn targets(line: Timeline, position: Int, index: Int, heads: [Size]) -> List<Size?> {
   rule = line.rules.list.value.get(index) else return []
   entry = line.entries.get(position) else return []
   if not rule.suits(entry.event) or not rule.needs_episode() or heads.is_empty() { return [none] }
   heads.reversed().map(head => some(head))
+}
+
+proof fn targets_are_tried(line: Timeline, position: Size, index: Size, heads: [Size]) {
+  require position < line.entries.size, index < line.rules.list.value.size
+  require timeline.lists_live_heads(line.rules, line.entries[..position], heads)
+
+  spec tried = targets(line, position, index, heads)
+
+  claim every head: Size? {
+    tried.has(head) == is_tried(line, position, Choice { rule: index, head })
+  }
+
+  claim every head: Size? {
+    if fits(line.rules, line.entries[..position], index, head, line.entries[position].event) {
+      tried.has(head)
+    }
+  }
+
+  claim every j in 0..tried.size {
+    every i in 0..j { tried[i] is some(a) and tried[j] is some(b) and a > b }
+  }
+}
+
+proof fn verdict_says_rank(line: Timeline, position: Size, trial: Choice, check: Check) {
+  require position < line.entries.size, check.is_true_of(line, position, trial)
+
+  spec entry = line.entries[position]
+
+  claim (check.verdict is :chosen) == (trial == entry.choice)
+  claim (check.verdict is :chosen | :lost_on_rule_order | :lost_on_recency)
+    == fits(line.rules, line.entries[..position], trial.rule, trial.head, entry.event)
+
+  prove timeline.is_placed(line.rules, line.entries[..position], entry)
+}
+
+// The episodes that are in play hold all the earlier events just when none is left out.
+proof fn heads_count_events(line: Timeline, position: Size, heads: [Size]) {
+  require position < line.entries.size
+  require timeline.lists_live_heads(line.rules, line.entries[..position], heads)
+  claim (heads.sum(head => line.entries[head].standing.size) < position)
+    == any earlier in line.entries[..position] {
+      not is_in_play(line, position, earlier.standing.first)
+    }
+
+  sizes_add_up(line, position, heads)
+  prove every earlier in line.entries[..position] {
+    is_in_play(line, position, earlier.standing.first)
+      == has_first(line, heads, earlier.standing.first)
+  }
+}
+
+spec fn has_first(line: Timeline, heads: [Size], first: Int) -> Bool {
+  any head in heads { line.entries.get(head)?.standing.first == first }
+}
+
+proof fn sizes_add_up(line: Timeline, position: Size, heads: [Size]) {
+  require position < line.entries.size
+  require every head in heads { timeline.is_head(line.entries[..position], head) }
+  require every j in 0..heads.size {
+    every i in 0..j { heads[i] < heads[j] }
+  }
+
+  spec past = line.entries[..position]
+
+  claim heads.sum(head => line.entries[head].standing.size)
+    == past.count(entry => has_first(line, heads, entry.standing.first))
+
+  decreases heads.size
+
+  if heads.last() is some(head) {
+    spec others = heads[..heads.size - 1]
+    spec first = line.entries[head].standing.first
+    sizes_add_up(line, position, others)
+    timeline.counts_are_real(line, head)
+    timeline.heads_are_last(line, position)
+    prove not has_first(line, others, first)
+    prove line.entries[head].standing.size == past.count(entry => entry.standing.first == first)
+    prove every entry in past {
+      Int(has_first(line, heads, entry.standing.first))
+        == Int(has_first(line, others, entry.standing.first)) + Int(entry.standing.first == first)
+    }
+  }
 }

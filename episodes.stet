@@ -249,10 +249,46 @@ pub fn History.episode(self, id: Str) -> Episode? {
 // The ids of the episodes that are open at a time, the most recent first. It goes by the events up
 // to and including that time, so it can ask about the past.
 pub fn History.open_at(self, at: Moment) -> List<Text> {
+  spec so_far = @timeline.entries.count(entry => entry.event.at <= at)
+
+  claim every id: Text {
+    result.has(id) == grouping.was_open(@timeline, so_far, id, at)
+  }
+
+  claim every j in 0..result.size {
+    every i in 0..j {
+      grouping.is_more_recent(@timeline, so_far, result[i], result[j])
+    }
+  }
+
   known = @timeline.entries.partition_point(entry => entry.event.at <= at)
+  prove known == so_far
+  prove @timeline.has_distinct_ids()
+  proof grouping.heads_are_episodes(@timeline, known, at)
   heads =
     @timeline.heads_before(known).filter(head => @timeline.entries[head].standing.is_open_at(at))
-  heads.reversed().map(head => grouping.episode_id(@timeline, head))
+  prove every head in 0..known {
+    heads.has(head)
+      == (timeline.is_head(@timeline.entries[..known], head)
+        and @timeline.entries[head].standing.is_open_at(at))
+  }
+
+  prove every j in 0..heads.size {
+    heads[j] < known and every i in 0..j { heads[i] < heads[j] }
+  }
+
+  ids = heads.reversed().map(head => grouping.episode_id(@timeline, head))
+  prove ids.size == heads.size
+  prove every n in 0..ids.size {
+    ids[n] == grouping.episode_at(@timeline, heads[heads.size - 1 - n])
+  }
+
+  prove every n in 0..ids.size {
+    ids[heads.size - 1 - n] == grouping.episode_at(@timeline, heads[n])
+  }
+
+  prove every n in 0..ids.size { grouping.was_open(@timeline, known, ids[n], at) }
+  ids
 }
 
 fn History.is_repeat(self, event: Event) -> Bool fails Conflict {

@@ -259,3 +259,72 @@ proof fn touching_shows(line: Timeline, first: Int, start: Int, end: Int) {
     if line.entries[end - 1].supersedes is some(head) { as_head_left_it(line, head, end - 1) }
   }
 }
+
+// Whether the episode with this id is open at a time, going by the entries before `end`.
+pub spec fn was_open(line: Timeline, end: Int, id: Str, at: Moment) -> Bool {
+  first = line.entries.find_where(entry => entry.event.id == id) else return false
+  episode = episode_within(line, first, 0, end) else return false
+  episode.ending is :lapses and at <= episode.open_until
+}
+
+// Whether one episode has an event that's later than all of another's, before `end`.
+pub spec fn is_more_recent(line: Timeline, end: Int, a: Text, b: Text) -> Bool {
+  any position in 0..end {
+    episode_at(line, position) == a
+      and every later in position..end { episode_at(line, later) != b }
+  }
+}
+
+// Each open episode has an open head, and a higher head is a more recent episode.
+pub proof fn heads_are_episodes(line: Timeline, end: Size, at: Moment) {
+  require end <= line.entries.size, line.has_distinct_ids()
+
+  spec past = line.entries[..end]
+
+  claim every id: Text {
+    was_open(line, end, id, at) == any head in 0..end {
+      is_head(past, head) and past[head].standing.is_open_at(at) and episode_at(line, head) == id
+    }
+  }
+
+  claim every a in 0..end {
+    every b in 0..a {
+      if is_head(past, b) and episode_at(line, a) is some(x) and episode_at(line, b) is some(y) {
+        is_more_recent(line, end, x, y)
+      }
+    }
+  }
+
+  heads_are_last(line, end)
+  prove every head in 0..end {
+    if is_head(past, head) {
+      episode_at(line, head) is some(id)
+        and was_open(line, end, id, at) == past[head].standing.is_open_at(at)
+    }
+  } by {
+    as_head_left_it(line, head, end)
+    first_begins(line, head)
+  }
+
+  prove every first in 0..end {
+    if past[first].standing.first == first and ending_of(past, first) is not :replaced(_) {
+      any head in 0..end { is_head(past, head) and past[head].standing.first == first }
+    }
+  } by {
+    has_a_head(line, first, end)
+  }
+}
+
+proof fn has_a_head(line: Timeline, first: Int, end: Int) {
+  require 0 <= first < end <= line.entries.size, line.entries[first].standing.first == first
+
+  spec past = line.entries[..end]
+
+  claim ending_of(past, first) is :replaced(_)
+    or any head in 0..end { is_head(past, head) and past[head].standing.first == first }
+
+  decreases end
+
+  prove is_head(past, end - 1)
+  if end > first + 1 { has_a_head(line, first, end - 1) }
+}

@@ -77,6 +77,7 @@ pub fn History.new(take table: Rules) -> History {
 
 // Groups a whole history, given in any order. An event that's repeated exactly counts once.
 pub fn History.of(take table: Rules, take all: List<Event>) -> History fails Conflict {
+  claim never panics
   claim if succeeds { identical(result.timeline.rules, old table) }
   claim if succeeds {
     every entry in result.timeline.entries {
@@ -122,6 +123,7 @@ pub fn History.of(take table: Rules, take all: List<Event>) -> History fails Con
 // Adds an event, however late it is, and reports what that changed. An exact repeat changes nothing
 // and returns none, so that a caller doesn't act on one event twice.
 pub fn History.add(edit self, take event: Event) -> Report? fails Conflict {
+  claim never panics
   claim fails == any entry in old @timeline.entries {
     entry.event.id == old event.id and entry.event != old event
   }
@@ -180,6 +182,7 @@ pub fn History.size(self) -> Size { @timeline.entries.size }
 
 pub fn History.event(self, id: Str) -> read Event? {
   from self
+  claim never panics
   claim (result is not none) == @has_id(id)
   claim if result is some(event) { event.id == id and @holds(event) }
 
@@ -188,6 +191,7 @@ pub fn History.event(self, id: Str) -> read Event? {
 
 // Where an event is now, or none if there's no such event.
 pub fn History.placement(self, id: Str) -> Placement? {
+  claim never panics
   claim (result is not none) == @has_id(id)
   claim result == grouping.placement_named(@timeline, id)
 
@@ -196,6 +200,7 @@ pub fn History.placement(self, id: Str) -> Placement? {
 
 // Why an event is where it is now, or none if there's no such event.
 pub fn History.explain(self, id: Str) -> Explanation? {
+  claim never panics
   claim (result is not none) == @has_id(id)
   claim every position, entry in @timeline.entries {
     if entry.event.id == id {
@@ -208,6 +213,7 @@ pub fn History.explain(self, id: Str) -> Explanation? {
 
 // Every event's placement, in time order.
 pub fn History.placements(self) -> List<Placement> {
+  claim never panics
   claim result.size == @size()
   claim every position in 0..@size() {
     result[position] == grouping.placement_at(@timeline, position)
@@ -218,6 +224,8 @@ pub fn History.placements(self) -> List<Placement> {
 
 // Every episode, in the order that they began.
 pub fn History.episodes(self) -> List<Episode> {
+  claim never panics
+
   // Every event is listed exactly once, by the episode that it was placed in, and nothing else is.
   claim every id: Text { grouping.times_listed(result, id) == Int(@has_id(id)) }
   claim every position in 0..@size() {
@@ -241,6 +249,7 @@ pub fn History.episodes(self) -> List<Episode> {
 // The episode with this id, or none if there isn't one. For an event's episode, look up its
 // placement first.
 pub fn History.episode(self, id: Str) -> Episode? {
+  claim never panics
   claim result == grouping.episode_named(@timeline, id)
 
   grouping.episode_begun_at(@timeline, try @position_of(id))
@@ -249,6 +258,7 @@ pub fn History.episode(self, id: Str) -> Episode? {
 // The ids of the episodes that are open at a time, the most recent first. It goes by the events up
 // to and including that time, so it can ask about the past.
 pub fn History.open_at(self, at: Moment) -> List<Text> {
+  claim never panics
   spec so_far = @timeline.entries.count(entry => entry.event.at <= at)
 
   claim every id: Text {

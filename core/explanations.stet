@@ -86,6 +86,13 @@ pub fn explain(line: Timeline, position: Size) -> Explanation {
   }
 
   prove is_account(line, position, checks, trials)
+  prove every head in heads { head < position }
+  prove every n in 0..=heads.size {
+    0 <= heads[..n].sum(head => line.entries[head].standing.size) <= position
+  } by {
+    sizes_add_up(line, position, heads[..n])
+  }
+
   proof heads_count_events(line, position, heads)
   Explanation {
     placement,
@@ -124,14 +131,32 @@ fn try_rule(line: Timeline, position: Size, index: Size, heads: [Size]) -> List<
     return [Check { rule: rule.name, episode: none, verdict: :no_episode }]
   }
 
-  heads.reversed().map(head => {
-    verdict = match timeline.obstacle(line.rules, line.entries, index, head, event) {
-      some(obstacle) => detail(line, position, index, head, obstacle)
-      none => rank(entry, index, head)
-    }
+  heads.reversed().map(head => try_episode(line, position, index, head))
+}
 
-    Check { rule: rule.name, episode: grouping.episode_id(line, head), verdict }
-  })
+fn try_episode(line: Timeline, position: Size, index: Size, head: Size) -> Check {
+  spec entry = line.entries[position]
+
+  proved require position < line.entries.size and index < line.rules.list.value.size
+  proved require timeline.is_head(line.entries[..position], head)
+  proved require line.rules.list.value[index].suits(entry.event)
+    and line.rules.list.value[index].needs_episode()
+  claim never panics
+  claim result.is_true_of(line, position, Choice { rule: index, head })
+
+  prove timeline.is_placed(line.rules, line.entries[..position], entry)
+  obstacle = timeline.obstacle(line.rules, line.entries, index, head, line.entries[position].event)
+  prove (obstacle is none) == fits(line.rules, line.entries[..position], index, head, entry.event)
+  verdict = match obstacle {
+    some(found) => detail(line, position, index, head, found)
+    none => rank(line.entries[position], index, head)
+  }
+
+  Check {
+    rule: line.rules.list.value[index].name,
+    episode: grouping.episode_id(line, head),
+    verdict,
+  }
 }
 
 // The verdict on a rule and an episode that fit.

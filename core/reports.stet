@@ -30,6 +30,7 @@ pub data Report {
 pub type Tail { placements: List<Placement>, episodes: Map<Text, Episode> }
 
 pub fn Tail.new(timeline: Timeline, start: Size) -> Tail {
+  require start <= timeline.entries.size
   claim result.has_placements_of(timeline, start)
   claim if timeline.has_distinct_ids() { result.has_episodes_of(timeline, start) }
 

@@ -66,6 +66,7 @@ InvalidRules is Shown {
 pub fn Rules.new(take list: List<Rule>, default_window: Duration) -> Rules fails InvalidRules {
   spec given = old list
 
+  claim never panics
   claim if succeeds {
     identical(result.list.value, given) and result.default_window == default_window
   }

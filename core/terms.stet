@@ -62,14 +62,16 @@ pub spec fn are_placed(rules: Rules, entries: [Entry]) -> Bool {
   every position in 0..entries.size { is_placed(rules, entries[..position], entries[position]) }
 }
 
-// Each entry refers only to earlier ones, and has a window that's no longer than the table's
-// longest.
+// Each entry refers only to earlier ones, counts no more events than there have been, and has a
+// window that's no longer than the table's longest.
 pub spec fn are_bounded(rules: Rules, entries: [Entry]) -> Bool {
   every position in 0..entries.size { is_bounded(rules, position, entries[position]) }
 }
 
 pub spec fn is_bounded(rules: Rules, position: Int, entry: Entry) -> Bool {
   entry.standing.first <= position
+    and entry.standing.size <= position + 1
+    and (every rule: Size { entry.standing.uses_of(rule) <= position })
     and (if entry.supersedes is some(head) { head < position } else { true })
     and 0s <= entry.standing.open_until - entry.event.at <= rules.longest_window
 }

@@ -162,7 +162,6 @@ pub fn History.add(edit self, take event: Event) -> Report? fails Conflict {
 
   prove (old @timeline).has_distinct_ids()
   prove @timeline.has_distinct_ids()
-  prove reports.differ_from(old @timeline, @timeline, position)
   proof reports.only_the_tail_regroups(old @timeline, @timeline, position, before, after, report)
   prove every id: Text {
     report.accounts_for(
@@ -273,7 +272,6 @@ pub fn History.open_at(self, at: Moment) -> List<Text> {
 
   known = @timeline.entries.partition_point(entry => entry.event.at <= at)
   prove known == so_far
-  prove @timeline.has_distinct_ids()
   proof grouping.heads_are_episodes(@timeline, known, at)
   heads =
     @timeline.heads_before(known).filter(head => @timeline.entries[head].standing.is_open_at(at))

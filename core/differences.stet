@@ -79,17 +79,7 @@ pub proof fn only_the_tail_regroups(
   require report.has_changes_between(was.placements, now.placements)
   claim report.has_regrouped(before, after)
 
-  prove every i in 0..start { placement_at(before, i) == placement_at(after, i) } by {
-    placed_as_chosen(before, i)
-  }
-
-  prove every i in 0..before.entries.size {
-    placement_named(before, before.entries[i].event.id) == placement_at(before, i)
-  }
-
-  prove every i in 0..after.entries.size {
-    placement_named(after, after.entries[i].event.id) == placement_at(after, i)
-  }
+  prove every i in 0..start { placement_at(before, i) == placement_at(after, i) }
 }
 
 // What the entries from `start` on have of the episode with this id, if they touch it.
@@ -127,6 +117,8 @@ pub proof fn only_the_tail_alters(
     prove before.entries.find_where(entry => entry.event.id == id) == first
     prove after.entries.find_where(entry => entry.event.id == id) == first
     prove episode_within(before, first, 0, start) == episode_within(after, first, 0, start)
+
+    // Each timeline adds its own tail to the same early part of the episode.
     grouping.begun_before(before, first, start)
     grouping.begun_before(after, first, start)
   } else {

@@ -144,7 +144,6 @@ fn try_episode(line: Timeline, position: Size, index: Size, head: Size) -> Check
   claim never panics
   claim result.is_true_of(line, position, Choice { rule: index, head })
 
-  prove timeline.is_placed(line.rules, line.entries[..position], entry)
   obstacle = timeline.obstacle(line.rules, line.entries, index, head, line.entries[position].event)
   prove (obstacle is none) == fits(line.rules, line.entries[..position], index, head, entry.event)
   verdict = match obstacle {

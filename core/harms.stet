@@ -41,10 +41,6 @@ pub proof fn conditions_are_met(line: Timeline, first: Size, latest: Size, joini
 
   one_step(line, joining)
   heads_are_last(line, joining)
-  first_begins(line, joining)
-  prove line.entries[joining].supersedes == latest
-  prove line.entries[latest].standing.first == first
-  prove is_placed(line.rules, line.entries[..joining], line.entries[joining])
 }
 
 // Once an episode has been replaced, no event joins it.
@@ -109,7 +105,6 @@ pub proof fn first_begins(line: Timeline, position: Size) {
   claim are_together(line.entries, line.entries[position].standing.first, position)
   decreases position
 
-  one_step(line, position)
   if line.entries[position].supersedes is some(head) { first_begins(line, head) }
 }
 

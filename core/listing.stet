@@ -89,7 +89,6 @@ proof fn as_head_left_it(line: Timeline, head: Int, end: Int) {
 
   if end > head + 1 {
     as_head_left_it(line, head, end - 1)
-    placed_as_chosen(line, end - 1)
     one_step(line, end - 1)
     heads_are_last(line, end - 1)
   }
@@ -165,7 +164,6 @@ proof fn up_to_successor(line: Timeline, head: Size, next: Size) {
       and ending_of(line.entries, standing.first) == :replaced(entry.event.id)
   }
 
-  one_step(line, next)
   as_head_left_it(line, head, next)
   if entry.standing.first != standing.first { as_replaced(line, head, next, line.entries.size) }
 }
@@ -193,7 +191,6 @@ proof fn as_replaced(line: Timeline, head: Size, replacing: Size, end: Int) {
     as_replaced(line, head, replacing, end - 1)
     one_step(line, replacing)
     heads_are_last(line, replacing)
-    heads_are_last(line, end - 1)
   }
 }
 
@@ -208,7 +205,6 @@ pub proof fn begun_within(line: Timeline, first: Int, start: Int) {
     is_touched(line, first, start, end) and part.events.first() == part.id
   }
 
-  prove touches(line.entries, first, line.entries[first].standing.first)
   prove ids_in(line.entries[..start], first).size == 0
   prove ids_in(line.entries[start..first], first).size == 0
   prove line.entries[start..]
@@ -255,7 +251,6 @@ proof fn touching_shows(line: Timeline, first: Int, start: Int, end: Int) {
 
   if end > start {
     touching_shows(line, first, start, end - 1)
-    one_step(line, end - 1)
     if line.entries[end - 1].supersedes is some(head) { as_head_left_it(line, head, end - 1) }
   }
 }

@@ -170,8 +170,6 @@ proof fn verdict_says_rank(line: Timeline, position: Size, trial: Choice, check:
   claim (check.verdict is :chosen) == (trial == entry.choice)
   claim (check.verdict is :chosen | :lost_on_rule_order | :lost_on_recency)
     == fits(line.rules, line.entries[..position], trial.rule, trial.head, entry.event)
-
-  prove timeline.is_placed(line.rules, line.entries[..position], entry)
 }
 
 // The episodes that are in play hold all the earlier events just when none is left out.
@@ -216,9 +214,5 @@ proof fn sizes_add_up(line: Timeline, position: Size, heads: [Size]) {
     timeline.heads_are_last(line, position)
     prove not has_first(line, others, first)
     prove line.entries[head].standing.size == past.count(entry => entry.standing.first == first)
-    prove every entry in past {
-      Int(has_first(line, heads, entry.standing.first))
-        == Int(has_first(line, others, entry.standing.first)) + Int(entry.standing.first == first)
-    }
   }
 }

@@ -86,9 +86,6 @@ pub fn Rules.new(take list: List<Rule>, default_window: Duration) -> Rules fails
     }
 
     invariant every i in 0..done { list[i].is_valid() }
-    invariant every j in 0..done {
-      every i in 0..j { list[i].name != list[j].name }
-    }
 
     if names.has(rule.name) { fail :repeated_name(rule.name) }
     names.add(rule.name)

@@ -112,8 +112,6 @@ pub proof fn placed_as_chosen(line: Timeline, position: Size) {
   } else {
     entry.supersedes is none and entry.standing.first == position
   }
-
-  prove is_placed(line.rules, line.entries[..position], entry)
 }
 
 // Each event leaves its episode with the window that its rule gives, or else with the default one.
@@ -138,11 +136,6 @@ pub proof fn windows_follow_rules(line: Timeline, position: Size) {
       }
   } else {
     until == at + line.rules.default_window and not entry.standing.was_closed
-  }
-
-  prove is_placed(line.rules, line.entries[..position], entry)
-  if entry.supersedes is some(head) {
-    prove is_placed(line.rules, line.entries[..head], line.entries[head])
   }
 }
 

@@ -117,6 +117,17 @@ pub fn History.of(take table: Rules, take all: List<Event>) -> History fails Con
     history.position_of(event.id) is some(i) and history.timeline.entries[i].event == event
   }
 
+  // Two events with one id are both equal to the entry that has it.
+  prove every a in old all {
+    every b in old all {
+      if a.id == b.id { a == b }
+    }
+  } by {
+    spec position = history.position_of(a.id) else 0
+    prove history.timeline.entries[position].event == a
+    prove history.timeline.entries[position].event == b
+  }
+
   history
 }
 

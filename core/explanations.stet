@@ -103,14 +103,15 @@ pub fn explain(line: Timeline, position: Size) -> Explanation {
 }
 
 fn try_rule(line: Timeline, position: Size, index: Size, heads: [Size]) -> List<Check> {
-  proved require position < line.entries.size and index < line.rules.list.value.size
-  proved require timeline.lists_live_heads(line.rules, line.entries[..position], heads)
+  require position < line.entries.size and index < line.rules.list.value.size
 
   spec tried = targets(line, position, index, heads)
 
-  claim result.size == tried.size
-  claim every n in 0..tried.size {
-    result[n].is_true_of(line, position, Choice { rule: index, head: tried[n] })
+  // This isn't a `proved require`, or every project that adds the package would prove it again.
+  claim if timeline.lists_live_heads(line.rules, line.entries[..position], heads) {
+    result.size == tried.size and every n in 0..tried.size {
+      result[n].is_true_of(line, position, Choice { rule: index, head: tried[n] })
+    }
   }
 
   prove timeline.is_placed(line.rules, line.entries[..position], line.entries[position])
@@ -131,31 +132,38 @@ fn try_rule(line: Timeline, position: Size, index: Size, heads: [Size]) -> List<
     return [Check { rule: rule.name, episode: none, verdict: :no_episode }]
   }
 
+  prove if timeline.lists_live_heads(line.rules, line.entries[..position], heads) {
+    every head in heads {
+      head < position and is_tried(line, position, Choice { rule: index, head })
+    }
+  }
+
   heads.reversed().map(head => try_episode(line, position, index, head))
 }
 
 fn try_episode(line: Timeline, position: Size, index: Size, head: Size) -> Check {
-  spec entry = line.entries[position]
+  require head < position < line.entries.size and index < line.rules.list.value.size
 
-  proved require position < line.entries.size and index < line.rules.list.value.size
-  proved require timeline.is_head(line.entries[..position], head)
-  proved require line.rules.list.value[index].suits(entry.event)
-    and line.rules.list.value[index].needs_episode()
-  claim never panics
-  claim result.is_true_of(line, position, Choice { rule: index, head })
+  spec trial = Choice { rule: index, head }
 
-  obstacle = timeline.obstacle(line.rules, line.entries, index, head, line.entries[position].event)
-  prove (obstacle is none) == fits(line.rules, line.entries[..position], index, head, entry.event)
-  verdict = match obstacle {
-    some(found) => detail(line, position, index, head, found)
-    none => rank(line.entries[position], index, head)
+  claim if is_tried(line, position, trial) { result.is_true_of(line, position, trial) }
+
+  prove line.entries[head].standing.first <= head
+
+  entry = line.entries[position]
+  found = timeline.obstacle(line.rules, line.entries, index, head, entry.event)
+  prove if is_tried(line, position, trial) {
+    (found is none) == fits(line.rules, line.entries[..position], index, head, entry.event)
   }
 
-  Check {
-    rule: line.rules.list.value[index].name,
-    episode: grouping.episode_id(line, head),
-    verdict,
+  prove if found is some(:unmet(condition)) { condition < line.rules.list.value[index].when.size }
+  verdict = match found {
+    some(obstacle) => detail(line, position, index, head, obstacle)
+    none => rank(entry, index, head)
   }
+
+  rule = line.rules.list.value[index]
+  Check { rule: rule.name, episode: grouping.episode_id(line, head), verdict }
 }
 
 // The verdict on a rule and an episode that fit.

@@ -94,18 +94,50 @@ about a second to group or replay. With a thousand open at once, an event takes 
 windows never end, every episode stays in play, and each event costs more than the last.
 
 ## What's proved
-These hold for any table and any events, of every call that returns.
-- `episodes()` lists every event exactly once, in the episode that it was placed in.
+These hold for any table and any events.
+
+**Grouping**
+- `Rules.new` keeps your rules in your order, and your default window. It accepts every table but
+  those listed above. A history keeps the table that it was given.
+- Events are taken in order of time, then `sequence`, then id.
 - Each event is placed by the first rule that fits, on the most recent episode that it fits, and by
   no rule only if none fits. That's out of all the episodes that haven't been replaced, however old.
-  Fitting takes in the rule's window, limits and conditions. What each condition means, and whether a
-  rule needs an episode, are only tested, as is the order of events.
+  Fitting takes in the rule's window, limits and conditions, as the tables above give them.
+- Each event leaves its episode with the window that its rule gives, or else with the default one.
+  That includes an event that starts or replaces an episode.
+- No event joins an episode against its rule's conditions, past its count limits, or once it has
+  been replaced. That goes by the events that the episode really has.
 - Adding a late event gives the same episodes and placements as `History.of` with the whole history.
   In fact, any two histories with the same rules and events are grouped alike (proved.stet).
-- No rule takes an episode past its count limits, and no event joins one that has been replaced.
 - `add` keeps every event and adds just the new one. It fails exactly when a different event has that
   id, and neither that nor a repeat changes anything.
 
-The rest is only tested, mostly against a plain model on thousands of random tables and histories:
-reports, explanations, `episode`, `open_at`, the windows, endings, outcomes and rule names that are
-returned, and which tables are refused. Indexes are checked at run time.
+**What the calls return**
+- `placement`, `placements` and a report give the episode, outcome and rule name that were chosen.
+- `episodes()` lists every event exactly once, in the episode that it was placed in. It and `episode`
+  give each episode's events in order, its window, its ending and what it replaces.
+- `open_at` lists just the episodes that were open then, the most recent first.
+- A report has every event that's now placed differently, once and in time order, with both of its
+  placements. It has every episode that was created, altered or dissolved, once and in the right
+  list. It has nothing else. So a caller that bills for `created` and refunds `dissolved` has been
+  paid once for each episode that there is (proved.stet).
+- An explanation has, in order of precedence, what was tried before the choice, the choice, and all
+  else that fitted. Each verdict is true, and so are the values, times and limits in it.
+  `omits_episodes` is true just when an earlier event's episode is no longer in play, and no rule
+  could have taken such an episode.
+- `Rules.new`, `History.of`, `add` and the lookups never panic, unless memory runs out.
+
+**Where the proofs stop**
+
+The claims state these rules in terms of their own, which are in core/conditions.stet, terms.stet,
+listing.stet, differences.stet and reasons.stet. That those say what this page says is only tested,
+mostly against a separate plain model on thousands of random tables and histories.
+
+These are only tested too:
+- the English that placements, explanations and failures print as
+- which reason a refused table is given, and which id a `Conflict` names
+- `Event.new` and `Change.is_move`
+- how soon an episode that no rule can take drops out of play, and so out of explanations
+- that a slightly late event stays cheap in a long history. The times under Cost are only measured.
+
+The order of the ids within `created`, `altered` and `dissolved` isn't promised.

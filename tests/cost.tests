@@ -1,0 +1,38 @@
+// A call's cost goes by the episodes that are in play, and not by the history's length. Each of
+// these tests would run far past a test's limit if a call cost as much as the events before it.
+import episodes { Event, History, Rule, Rules }
+
+const month = 24h * 30
+
+// A machine raises an alarm every ten seconds, and a month's quiet would end the incident.
+fn alarm_rules() -> Rules {
+  Rules.new([Rule { name: "same incident", action: :continues(:extends(month)) }], month)
+}
+
+fn alarm(n: Int) -> Event { Event.new("a{n}", Moment.epoch() + 10s * n, "alarm") }
+
+test "a long episode takes events that are a little late" {
+  var history = History.new(alarm_rules())
+  for n in 0..100_000 by 2 {
+    _ = history.add(alarm(n + 1))
+    expect history.add(alarm(n))?.placement.episode == "a0"
+  }
+
+  expect history.episode("a0")?.events.size == 100_000
+}
+
+test "each event of a long episode is explained, and finds it open" {
+  history = History.of(alarm_rules(), List.filled_by(100_000, n => alarm(n)))
+  for n in 0..100_000 {
+    expect history.explain("a{n}")?.checks.size == 1 and history.open_at(alarm(n).at) == ["a0"]
+  }
+}
+
+test "an episode that stays open is looked up after each of a long run of other events" {
+  pass = Rule { name: "pass", action: :starts(month), when: [:one_of(:new_kind, ["pass"])] }
+  var history = History.of(Rules.new([pass], 0s), [Event.new("pass", Moment.epoch(), "pass")])
+  for n in 0..100_000 {
+    _ = history.add(alarm(n))
+    expect history.episode("pass")?.events.size == 1
+  }
+}

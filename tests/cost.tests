@@ -1,6 +1,7 @@
 // A call's cost goes by the episodes that are in play, and not by the history's length. Each of
 // these tests would run far past a test's limit if a call cost as much as the events before it.
 import episodes { Event, History, Rule, Rules }
+import ./worlds { World }
 
 const month = 24h * 30
 
@@ -34,5 +35,25 @@ test "an episode that stays open is looked up after each of a long run of other 
   for n in 0..100_000 {
     _ = history.add(alarm(n))
     expect history.episode("pass")?.events.size == 1
+  }
+}
+
+fn long_world() -> World { World.long(seed: each(0..4), size: 100_000) }
+
+test "with any table, an event that's a little late costs no more as the history grows" {
+  world = long_world()
+  var history = History.new(world.rules())
+  for pair in world.events.chunks(2) {
+    for event in pair.reversed() { expect history.add(event) is not none }
+  }
+}
+
+test "with any table, no lookup costs more as the history grows" {
+  world = long_world()
+  history = History.of(world.rules(), world.events)
+  for event in world.events {
+    expect history.explain(event.id)?.placement == history.placement(event.id)
+    expect history.event(event.id) == event and history.open_at(event.at).size <= 4
+    expect history.episode("e0")?.events.size == 1
   }
 }

@@ -4,6 +4,8 @@ import episodes { Action, Anchor, Condition, Event, Field, Rule, Rules }
 import random { Rng }
 import ./model
 
+const endless = Duration.from_seconds(Int.max_value())
+
 // The events are in their order of arrival.
 pub data World { list: List<Rule>, default_window: Duration, events: List<Event> }
 
@@ -13,6 +15,26 @@ pub fn World.new(seed: Int) -> World {
 
   minutes = rng.between(1, 80)
   for n in 0..rng.below(25) { events.push(some_event(edit rng, "e{n}", minutes)) }
+
+  World { list, default_window: some_duration(edit rng), events }
+}
+
+// A long history, in time order, with at most four episodes in play however long the windows are.
+// Each rule keeps to one topic, and the last takes whatever the others leave, so a topic has one
+// episode at a time. The first event has a topic of its own, so nothing ever follows it.
+pub fn World.long(seed: Int, size: Size) -> World {
+  var rng = random.new(seed), list = List<Rule>(), events = List<Event>()
+  for n in 0..rng.between(1, 4) { list.push(some_rule(edit rng, "r{n}")) }
+  list.retain(rule => rule.action is not :starts(_))
+  list.push(Rule { name: "rest", action: :replaces(endless, some_duration(edit rng)) })
+  for edit rule in list { rule.when.push(:same(:new("topic"), :first("topic"))) }
+
+  pace = [0s, 1ms, 1s, 1m][seed.floor_mod(4)]
+  for n in 0..size {
+    var event = Event { ..some_event(edit rng, "e{n}", 1), at: Moment.epoch() + pace * n, sequence: n }
+    event.attributes["topic"] = if n == 0 { "alone" } else { "t{rng.below(3)}" }
+    events.push(event)
+  }
 
   World { list, default_window: some_duration(edit rng), events }
 }
@@ -39,7 +61,7 @@ fn some_values(edit rng: Rng) -> List<Text> {
 }
 
 fn some_duration(edit rng: Rng) -> Duration {
-  if rng.chance(0.03) { Duration.from_seconds(Int.max_value()) } else { 1m * rng.below(9) }
+  if rng.chance(0.03) { endless } else { 1m * rng.below(9) }
 }
 
 fn some_event(edit rng: Rng, id: Str, minutes: Int) -> Event {

@@ -87,11 +87,15 @@ A limit binds only its own rule, so a later rule may still take the episode.
 An exact repeat of an event counts once. A different event with the same id fails with `Conflict`.
 
 ## Cost
-An event is compared with the episodes that are open, or closed recently enough for some rule. A
-late one also replays the events after it, so load a backlog with `History.of`. In bench/main.stet,
-with about ten such episodes, adding an event in order takes about 1 µs, and a million events take
-about a second to group or replay. With a thousand open at once, an event takes about 16 µs. If
-windows never end, every episode stays in play, and each event costs more than the last.
+An event is compared with the episodes that are *in play*: those that are open, or closed recently
+enough for some rule. A late one also replays the events after it, so load a backlog with
+`History.of`. Explaining an event, or asking what was open, costs about what adding an event did
+at that point in the history, however many events a window spans.
+
+In bench/main.stet, with about ten episodes in play, adding an event in order takes about 1 µs, and
+a million events take about a second to group or replay. With a thousand open at once, an event takes
+about 16 µs. If episodes never close, or any rule has a very long `closed_within`, they all stay in
+play, and each event costs more than the last.
 
 ## What's proved
 These hold for any table and any events.
@@ -138,6 +142,7 @@ These are only tested too:
 - which reason a refused table is given, and which id a `Conflict` names
 - `Event.new` and `Change.is_move`
 - how soon an episode that no rule can take drops out of play, and so out of explanations
-- that a slightly late event stays cheap in a long history. The times under Cost are only measured.
+- that lookups and slightly late events stay cheap in a long history. The times under Cost are only
+  measured.
 
 The order of the ids within `created`, `altered` and `dissolved` isn't promised.

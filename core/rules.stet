@@ -37,13 +37,11 @@ pub type Rules {
   pub readonly list: Frozen<List<Rule>>,
   // The window of an episode that starts because no rule applied.
   pub readonly default_window: Duration,
-  // No episode stays open for longer than this after its latest event.
-  pub readonly longest_window: Duration,
   // No rule can take an episode that closed longer ago than this.
   pub readonly longest_grace: Duration,
 }
-  claim 0s <= @default_window <= @longest_window and 0s <= @longest_grace
-  claim every rule in @list.value { rule.is_bounded_by(@longest_window, @longest_grace) }
+  claim 0s <= @default_window and 0s <= @longest_grace
+  claim every rule in @list.value { rule.is_bounded_by(@longest_grace) }
 
 pub type InvalidRules =
   | repeated_name(Text)  // An explanation couldn't say which of the two it meant.
@@ -79,7 +77,7 @@ pub fn Rules.new(take list: List<Rule>, default_window: Duration) -> Rules fails
       })
 
   if default_window < 0s { fail :negative_default_window }
-  var names = Set<Text>(), longest_window = default_window, longest_grace = 0s
+  var names = Set<Text>(), longest_grace = 0s
   for done, rule in list {
     invariant every name: Text {
       names.has(name) == any i in 0..done { list[i].name == name }
@@ -92,11 +90,10 @@ pub fn Rules.new(take list: List<Rule>, default_window: Duration) -> Rules fails
     if rule.has_negative_duration() { fail :negative_duration(rule.name) }
     has_limit = rule.max_events is not none or rule.max_uses is not none
     if has_limit and not rule.action.joins() { fail :limit_without_joining(rule.name) }
-    longest_window = max(longest_window, rule.action.open_for() else 0s)
     longest_grace = max(longest_grace, rule.action.closed_within() else 0s)
   }
 
-  Rules { list: Frozen.of(list), default_window, longest_window, longest_grace }
+  Rules { list: Frozen.of(list), default_window, longest_grace }
 }
 
 // It has no negative duration, and has count limits only if it joins episodes.
@@ -115,8 +112,8 @@ pub spec fn Rule.is_valid(self) -> Bool {
   }
 }
 
-pub spec fn Rule.is_bounded_by(self, window: Duration, grace: Duration) -> Bool {
-  0s <= (@action.open_for() else 0s) <= window and 0s <= (@action.closed_within() else 0s) <= grace
+pub spec fn Rule.is_bounded_by(self, grace: Duration) -> Bool {
+  0s <= (@action.open_for() else 0s) and 0s <= (@action.closed_within() else 0s) <= grace
 }
 
 fn Rule.has_negative_duration(self) -> Bool {

@@ -63,17 +63,17 @@ pub spec fn are_placed(rules: Rules, entries: [Entry]) -> Bool {
 }
 
 // Each entry refers only to earlier ones, counts no more events than there have been, and has a
-// window that's no longer than the table's longest.
-pub spec fn are_bounded(rules: Rules, entries: [Entry]) -> Bool {
-  every position in 0..entries.size { is_bounded(rules, position, entries[position]) }
+// window that doesn't end before its event.
+pub spec fn are_bounded(entries: [Entry]) -> Bool {
+  every position in 0..entries.size { is_bounded(position, entries[position]) }
 }
 
-pub spec fn is_bounded(rules: Rules, position: Int, entry: Entry) -> Bool {
+pub spec fn is_bounded(position: Int, entry: Entry) -> Bool {
   entry.standing.first <= position
     and entry.standing.size <= position + 1
     and (every rule: Size { entry.standing.uses_of(rule) <= position })
     and (if entry.supersedes is some(head) { head < position } else { true })
-    and 0s <= entry.standing.open_until - entry.event.at <= rules.longest_window
+    and entry.event.at <= entry.standing.open_until
 }
 
 // Whether this is a head that was still in reach at the last event.
@@ -90,6 +90,28 @@ pub spec fn lists_live_heads(rules: Rules, entries: [Entry], heads: [Size]) -> B
     and every position in 0..entries.size {
       if is_live(rules, entries, position) { heads.has(position) }
     }
+}
+
+spec fn are_successors(entries: [Entry], successors: [Size?]) -> Bool {
+  successors.size == entries.size and every position in 0..entries.size {
+    every next: Size {
+      (successors[position] == next) == (entries.get(next)?.supersedes == position)
+    }
+  }
+}
+
+// Each has the heads of its time, and one was made whenever it was due.
+spec fn are_checkpoints(rules: Rules, entries: [Entry], checkpoints: [Checkpoint]) -> Bool {
+  checkpoints.size > 0
+    and checkpoints[0].position == 0
+    and (every checkpoint in checkpoints {
+      checkpoint.position <= entries.size
+        and lists_live_heads(rules, entries[..checkpoint.position], checkpoint.heads)
+    })
+    and (every i in 1..checkpoints.size {
+      checkpoints[i].position == checkpoints[i - 1].next_position()
+    })
+    and entries.size < checkpoints[checkpoints.size - 1].next_position()
 }
 
 // An event joins or replaces the very episode that was chosen for it, and otherwise touches none.
@@ -158,6 +180,24 @@ pub proof fn events_decide_all(a: Timeline, b: Timeline) {
   entries_agree(a.rules, a.entries, b.entries, a.entries.size)
   prove identical(a.entries, b.entries)
   same_members_sorted(a.heads, b.heads, (x, y) => x < y)
+  prove every i in 0..a.entries.size { a.successors[i] == b.successors[i] }
+  spec shared = min(a.checkpoints.size, b.checkpoints.size)
+  checkpoints_agree(a, b, shared)
+  prove a.checkpoints.size == b.checkpoints.size
+}
+
+proof fn checkpoints_agree(a: Timeline, b: Timeline, count: Int) {
+  require identical(a.rules, b.rules), identical(a.entries, b.entries)
+  require 0 <= count <= min(a.checkpoints.size, b.checkpoints.size)
+  claim identical(a.checkpoints[..count], b.checkpoints[..count])
+  decreases count
+
+  if count > 0 {
+    checkpoints_agree(a, b, count - 1)
+    spec (x, y) = (a.checkpoints[count - 1], b.checkpoints[count - 1])
+    prove x.position == y.position
+    same_members_sorted(x.heads, y.heads, (p, q) => p < q)
+  }
 }
 
 proof fn entries_agree(rules: Rules, a: [Entry], b: [Entry], count: Int) {

@@ -28,11 +28,27 @@ pub type Timeline {
   // The heads that the next event is compared with, in rising order. Those that were out of
   // reach at the last event are left out, so that an event's cost doesn't grow with the history.
   heads: List<Size>,
+  // For each entry, the position of the one that supersedes it.
+  successors: List<Size?>,
+  // The heads as they were every so often, from position 0 on. A window can span any number of
+  // events, so searching back through it for the heads could cost as much as the whole history.
+  checkpoints: List<Checkpoint>,
 }
   claim is_in_order(@entries)
-  claim are_bounded(@rules, @entries)
+  claim are_bounded(@entries)
   claim are_placed(@rules, @entries)
   claim lists_live_heads(@rules, @entries, @heads)
+  claim are_successors(@entries, @successors)
+  claim are_checkpoints(@rules, @entries, @checkpoints)
+
+// The heads that the event at this position is compared with.
+data Checkpoint { position: Size, heads: List<Size> }
+
+// The fewest events between two checkpoints.
+const checkpoint_gap = 16
+
+// A checkpoint with more heads lasts longer, so that together they hold about one for each event.
+fn Checkpoint.next_position(self) -> Int { @position + checkpoint_gap + @heads.size }
 
 // Whether it has an event that's neither before nor after this one.
 pub spec fn Timeline.ties_with(self, event: Event) -> Bool {
@@ -47,7 +63,10 @@ pub spec fn Timeline.has_distinct_ids(self) -> Bool {
   }
 }
 
-pub fn Timeline.new(take rules: Rules) -> Timeline { Timeline { rules, entries: [], heads: [] } }
+pub fn Timeline.new(take rules: Rules) -> Timeline {
+  start = Checkpoint { position: 0, heads: [] }
+  Timeline { rules, entries: [], heads: [], successors: [], checkpoints: [start] }
+}
 
 // The number of entries that come before this event.
 pub fn Timeline.position_for(self, event: Event) -> Size {
@@ -89,7 +108,18 @@ fn Timeline.rewind(edit self, position: Size) -> List<Entry> {
     and identical(result, (old @entries)[position..])
 
   if position == @entries.size { return [] }
+  last_kept = @checkpoint_for(position)
   @heads = @heads_before(position)
+  @checkpoints.truncate(last_kept + 1)
+  for undone in position..@entries.size {
+    invariant @successors.size == @entries.size and every head, was in old @successors {
+      @successors[head] == if was is some(next) and position <= next < undone { none } else { was }
+    }
+
+    if @entries[undone].supersedes is some(head) { @successors[head] = none }
+  }
+
+  @successors.truncate(position)
   @entries.split_off(position)
 }
 
@@ -101,30 +131,43 @@ pub fn Timeline.heads_before(self, position: Size) -> List<Size> {
   if position == 0 { return [] }
   now = @entries[position - 1].event.at
 
-  var heads = List<Size>(), superseded = Set<Size>()
-  spec past = @entries[..position]
-  for index in reverse 0..position {
+  checkpoint = @checkpoints[@checkpoint_for(position)]
+  var heads = checkpoint.heads
+  for since in checkpoint.position..position {
     invariant every j in 0..heads.size {
-      every i in 0..j { heads[i] > heads[j] }
+      heads[j] < since and every i in 0..j { heads[i] < heads[j] }
     }
 
-    invariant every head in heads { head >= index and is_live(@rules, past, head) }
-    invariant every head in index..position {
-      if is_live(@rules, past, head) { heads.has(head) }
+    invariant every head in 0..since {
+      heads.has(head) == (head >= checkpoint.position or checkpoint.heads.has(head))
     }
 
-    invariant every head: Size {
-      superseded.has(head) == any k in index..position { @entries[k].supersedes == head }
-    }
-
-    entry = @entries[index]
-    if now - entry.event.at > @rules.longest_window + @rules.longest_grace { break }
-    if not superseded.has(index) and is_in_reach(@rules, entry, now) { heads.push(index) }
-    if entry.supersedes is some(head) { superseded.add(head) }
+    heads.push(since)
   }
 
-  heads.reverse()
+  spec past = @entries[..position]
+  prove every head in 0..position {
+    is_head(past, head) == not (@successors[head] is some(next) and next < position)
+  }
+
+  prove every head in 0..checkpoint.position {
+    if is_live(@rules, past, head) { is_live(@rules, @entries[..checkpoint.position], head) }
+  }
+
+  heads.retain(head => {
+    is_superseded = @successors[head] is some(next) and next < position
+    not is_superseded and is_in_reach(@rules, @entries[head], now)
+  })
+
   heads
+}
+
+// The index of the last checkpoint that's at or before this position.
+fn Timeline.checkpoint_for(self, position: Size) -> Size {
+  claim result < @checkpoints.size
+  claim every i, checkpoint in @checkpoints { (checkpoint.position <= position) == (i <= result) }
+
+  @checkpoints.partition_point(checkpoint => checkpoint.position <= position) - 1
 }
 
 // The position of the next event that joined or replaced this one's episode, if there is one.
@@ -136,20 +179,7 @@ pub fn Timeline.successor(self, position: Size) -> Size? {
     is_head(@entries, position)
   }
 
-  prove every later in 0..@entries.size {
-    if @entries[later].supersedes == position {
-      is_in_reach(@rules, @entries[position], @entries[later].event.at)
-    }
-  } by {
-    prove is_placed(@rules, @entries[..later], @entries[later])
-  }
-
-  for later in position + 1..@entries.size {
-    if @entries[later].supersedes == position { return later }
-    if not is_in_reach(@rules, @entries[position], @entries[later].event.at) { break }
-  }
-
-  none
+  @successors[position]
 }
 
 // Places an event that comes after all the others.
@@ -164,7 +194,13 @@ pub fn Timeline.push(edit self, take event: Event) {
   now = entry.event.at
   @heads.retain(head => entry.supersedes != head and is_in_reach(@rules, @entries[head], now))
   @heads.push(@entries.size)
+  if entry.supersedes is some(head) { @successors[head] = @entries.size }
+  @successors.push(none)
   @entries.push(entry)
+
+  if @entries.size == @checkpoints[@checkpoints.size - 1].next_position() {
+    @checkpoints.push(Checkpoint { position: @entries.size, heads: @heads })
+  }
 }
 
 // If this is false, no rule can take the entry's episode at this time or any later one.
@@ -174,7 +210,7 @@ fn is_in_reach(rules: Rules, entry: Entry, at: Moment) -> Bool {
 
 // Rule order decides first, and recency second.
 fn choose(rules: Rules, entries: [Entry], heads: [Size], event: Event) -> Choice? {
-  proved require are_bounded(rules, entries) and lists_live_heads(rules, entries, heads)
+  proved require are_bounded(entries) and lists_live_heads(rules, entries, heads)
   proved require every entry in entries { entry.event.at <= event.at }
   claim is_best(rules, entries, result, event)
 

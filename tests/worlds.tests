@@ -31,7 +31,12 @@ pub fn World.long(seed: Int, size: Size) -> World {
 
   pace = [0s, 1ms, 1s, 1m][seed.floor_mod(4)]
   for n in 0..size {
-    var event = Event { ..some_event(edit rng, "e{n}", 1), at: Moment.epoch() + pace * n, sequence: n }
+    var event = Event {
+      ..some_event(edit rng, "e{n}", 1),
+      at: Moment.epoch() + pace * n,
+      sequence: n,
+    }
+
     event.attributes["topic"] = if n == 0 { "alone" } else { "t{rng.below(3)}" }
     events.push(event)
   }

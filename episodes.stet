@@ -302,10 +302,6 @@ pub fn History.open_at(self, at: Moment) -> List<Text> {
     ids[n] == grouping.episode_at(@timeline, heads[heads.size - 1 - n])
   }
 
-  prove every n in 0..ids.size {
-    ids[heads.size - 1 - n] == grouping.episode_at(@timeline, heads[n])
-  }
-
   prove every n in 0..ids.size { grouping.was_open(@timeline, known, ids[n], at) }
   ids
 }

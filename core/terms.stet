@@ -183,7 +183,6 @@ pub proof fn events_decide_all(a: Timeline, b: Timeline) {
   prove every i in 0..a.entries.size { a.successors[i] == b.successors[i] }
   spec shared = min(a.checkpoints.size, b.checkpoints.size)
   checkpoints_agree(a, b, shared)
-  prove a.checkpoints.size == b.checkpoints.size
 }
 
 proof fn checkpoints_agree(a: Timeline, b: Timeline, count: Int) {

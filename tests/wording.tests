@@ -1,4 +1,4 @@
-import episodes { History, Verdict }
+import episodes { Conflict, History, InvalidRules, Verdict }
 import ./tickets { hour, message, ticket_rules }
 
 test "each outcome has its own words" {
@@ -51,6 +51,14 @@ test "windows and limits are given in full" {
   expect words(:still_open(hour(1) + 1us)) == "it's still open, until 1970-01-01T01:00:00.000001Z"
   expect words(:full(4)) == "it has reached the limit of 4 events"
   expect words(:used_up(1)) == "it has reached this rule's limit of 1 use"
+}
+
+test "each failure has its own words" {
+  expect "{Conflict { id: "a" }}" == `two different events have the id "a"`
+  expect "{InvalidRules.repeated_name("a")}" == `two rules are named "a"`
+  expect "{InvalidRules.negative_default_window}" == "the default window is negative"
+  expect "{InvalidRules.limit_without_joining("a")}"
+    == `rule "a" has a count limit, but joins no episode`
 }
 
 test "any verdict can be put into words" (verdict: Verdict) { expect not words(verdict).is_empty() }

@@ -6,8 +6,18 @@
 - **What is recency?** Here it's the episode whose latest event is latest, and not the one that
   began last or closes last.
 - **Which of two events at the same time is first?** Arrival can't decide, or a late event would
-  group differently. Here it's the lower `sequence`, and then the lower id, byte by byte.
+  group differently. Here it's the lower `sequence`, and then the lower id, byte by byte. So with
+  dates alone and no `sequence`, r10 comes before r9, which can change who falls past a count limit.
 - **Is an event at the very end of a window inside it?** Here it is, so "within 30 days" takes day 30.
+- **Should an explanation always name an episode that was only just missed?** Here it leaves one out
+  if an earlier event already found it out of every rule's reach. With a 30-day window, a pump repair
+  on day 31 is told when the pump's claim closed, but not if a belt repair came just before it.
+- **Is an empty attribute a missing one?** Here it's a value, so two repairs whose part is "" are
+  repairs of the same part. A caller has to leave blank attributes out.
+- **Should printed explanations escape the caller's text?** Here ids, names and values are printed
+  as they are, so a value with a line break can look like another line of the explanation.
+- **Does a table with a very long `closed_within` have to be fast?** Here one such rule keeps every
+  episode in play, even if no event uses it, so twice the history takes four times as long.
 
 ## What must always hold
 1. Every event belongs to exactly one episode.
@@ -23,7 +33,9 @@
 - An event that arrives late and becomes the first of an episode gives the episode its id. The report
   has the old id as dissolved, the new one as created, and the other events as regrouped.
 - A report also lists an event that stays in its episode with another outcome or rule.
-  `Change.is_move` tells the two apart.
+  `Change.is_move` tells the two apart. It's also true of an event whose episode only got a new id.
+- If `Event.new` is given an attribute twice, the last value counts.
+- A `max_events` below 2 or a `max_uses` of 0 is accepted, and its rule then never fits.
 - A replacement begins its counts afresh.
 - The time that an episode has been closed is measured from the end of its window, or from the event
   that closed it.

@@ -127,8 +127,8 @@ These hold for any table and any events.
   paid once for each episode that there is (proved.stet).
 - An explanation has, in order of precedence, what was tried before the choice, the choice, and all
   else that fitted. Each verdict is true, and so are the values, times and limits in it.
-  `omits_episodes` is true just when an earlier event's episode is no longer in play, and no rule
-  could have taken such an episode.
+  It never leaves out an episode that a rule could have taken. `omits_episodes` is true just when
+  an earlier event's episode is no longer in play.
 - `Rules.new`, `History.of`, `add` and the lookups never panic, unless memory runs out.
 
 **Where the proofs stop**

@@ -1,4 +1,6 @@
-import episodes { Rule, Rules }
+import episodes {
+  Check, Conflict, Explanation, Field, InvalidRules, Outcome, Placement, Rule, Rules, Verdict,
+}
 import ./repairs { claims, day, repair, repeat_rule }
 
 test "a value with a line break can't print a false line" {
@@ -35,4 +37,82 @@ test "a quote in a rule's name doesn't end the name" {
   }
 
   expect false
+}
+
+test "any explanation has a line for the placement, each check and what it omits" (
+  explanation: Explanation,
+) {
+  lines = "{explanation}".split('\n').list()
+  expect lines.size == 1 + explanation.checks.size + Int(explanation.omits_episodes)
+  expect lines.all(line => line.bytes.all(byte => byte >= ' '))
+}
+
+test "no refusal has a line break, or any other character below the space" (invalid: InvalidRules) {
+  expect "{invalid}".bytes.all(byte => byte >= ' ')
+}
+
+test "any text is escaped wherever it's printed" (text: Text) { expect_escaped(text) }
+
+test "just quotes, backslashes and the characters below the space are escaped" {
+  for code in 0..256 { expect_escaped("a{Char(u8(code))}b") }
+  for text in ["", `\n`, "\r\n", `""`, "\u{2028}", "泵"] { expect_escaped(text) }
+}
+
+// The text prints just where a plain one does, with the same words and quotes around it.
+fn expect_escaped(text: Str) {
+  plain = messages("@")
+  for n, message in messages(text) {
+    expect plain[n].contains("@") and message == plain[n].replace("@", as_in_json(text))
+  }
+}
+
+// Each form of words that has the caller's text in it, with this text in every place.
+fn messages(text: Str) -> List<Text> {
+  var printed: List<Text> = [
+    "{Conflict { id: text }}",
+    "{InvalidRules.repeated_name(text)}",
+    "{InvalidRules.negative_duration(text)}",
+    "{InvalidRules.limit_without_joining(text)}",
+  ]
+
+  var verdicts: List<Verdict> = [:chosen]
+  fields: List<Field> = [:new_kind, :new(text), :first(text), :latest(text)]
+  for field in fields {
+    verdicts.push(:unmet(:one_of(field, [text, text]), :value(text)))
+    verdicts.push(:unmet(:none_of(field, [text]), :value(text)))
+    verdicts.push(:unmet(:same(field, field), :values(text, text)))
+    verdicts.push(:unmet(:different(field, field), :values(text, text)))
+  }
+
+  checks = verdicts.map(verdict => Check { rule: text, episode: text, verdict })
+  outcomes: List<Outcome> = [:started, :continued, :reopened, :replaced(text)]
+  for outcome in outcomes {
+    placement = Placement { event: text, episode: text, outcome, rule: text }
+    explanation = Explanation {
+      placement,
+      open_until: Moment.epoch(),
+      checks,
+      omits_episodes: true,
+    }
+
+    printed.extend(["{placement}", "{explanation}"])
+  }
+
+  printed
+}
+
+fn as_in_json(text: Str) -> Text {
+  parts = text.char_list().map(char => match char {
+    '"' => `\"`
+    '\\' => `\\`
+    '\n' => `\n`
+    '\r' => `\r`
+    '\t' => `\t`
+    '\u{8}' => `\b`
+    '\u{c}' => `\f`
+    _ if char < ' ' => "\\u{Int(char).hex(4)}"
+    else => "{char}"
+  })
+
+  parts.join("")
 }

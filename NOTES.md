@@ -14,8 +14,6 @@
   on day 31 is told when the pump's claim closed, but not if a belt repair came just before it.
 - **Is an empty attribute a missing one?** Here it's a value, so two repairs whose part is "" are
   repairs of the same part. A caller has to leave blank attributes out.
-- **Should printed explanations escape the caller's text?** Here ids, names and values are printed
-  as they are, so a value with a line break can look like another line of the explanation.
 - **Does a table with a very long `closed_within` have to be fast?** Here one such rule keeps every
   episode in play, even if no event uses it, so twice the history takes four times as long.
 
@@ -28,6 +26,8 @@
 5. The report of a late event names everything that it changed, and nothing else.
 6. An explanation gives the reasons that really decided.
 7. No event is counted twice, and one that's refused changes nothing.
+8. Whatever text the caller supplies, a printed explanation has one line for the placement, one for
+   each check, and at most the closing line.
 
 ## Other rules
 - An event that arrives late and becomes the first of an episode gives the episode its id. The report
@@ -41,4 +41,6 @@
   that closed it.
 - An explanation gives one reason for each rule and episode that don't fit. It leaves out episodes that
   were replaced, or were out of every rule's reach by the previous event, and says that it did.
+- A printed line ends at a line feed. Only quotes, backslashes and the characters below the space are
+  escaped, so U+0085, U+2028 and U+2029 print as they are.
 - An event can't be removed or corrected. Make a new history from the right events.

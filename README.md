@@ -86,6 +86,10 @@ A limit binds only its own rule, so a later rule may still take the episode.
 
 An exact repeat of an event counts once. A different event with the same id fails with `Conflict`.
 
+Placements, explanations and failures print your ids, kinds, names and values escaped as inside a JSON
+string, so a line break is `\n` and a quote is `\"`. An explanation prints one line for the placement,
+one for each check, and a closing line if `omits_episodes` is true. The data has your text unchanged.
+
 ## Cost
 An event is compared with the episodes that are *in play*: those that are open, or closed recently
 enough for some rule. A late one also replays the events after it, so load a backlog with
@@ -138,7 +142,7 @@ listing.stet, differences.stet and reasons.stet. That those say what this page s
 mostly against a separate plain model on thousands of random tables and histories.
 
 These are only tested too:
-- the English that placements, explanations and failures print as
+- the English that placements, explanations and failures print as, with its escapes and its lines
 - which reason a refused table is given, and which id a `Conflict` names
 - `Event.new` and `Change.is_move`
 - how soon an episode that no rule can take drops out of play, and so out of explanations

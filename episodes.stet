@@ -3,6 +3,7 @@
 pub module
 
 import ./core/conditions
+import ./core/escaping { quoted }
 import ./core/events
 import ./core/explanations
 import ./core/grouping
@@ -66,7 +67,7 @@ data Stamp { at: Moment, sequence: Int }
 pub data Conflict { id: Text }
 
 Conflict is Shown {
-  fn text(self) -> Text { "two different events have the id \"{@id}\"" }
+  fn text(self) -> Text { "two different events have the id {quoted(@id)}" }
 }
 
 pub fn History.new(take table: Rules) -> History {

@@ -1,6 +1,7 @@
 // A timeline as its user sees it: episodes and placements, which name events by their ids.
 part listing
 
+import ./escaping { escaped, quoted }
 import ./timeline {
   Entry, Timeline, first_begins, heads_are_last, is_head, one_step, placed_as_chosen,
 }
@@ -20,13 +21,13 @@ Placement is Shown {
   fn text(self) -> Text {
     what = match @outcome {
       :started => "starts an episode"
-      :continued => "continues {@episode}"
-      :reopened => "reopens {@episode}"
-      :replaced(earlier) => "starts an episode in place of {earlier}"
+      :continued => "continues {escaped(@episode)}"
+      :reopened => "reopens {escaped(@episode)}"
+      :replaced(earlier) => "starts an episode in place of {escaped(earlier)}"
     }
 
-    why = if @rule is some(name) { "by \"{name}\"" } else { "since no rule applies" }
-    "{@event} {what}, {why}"
+    why = if @rule is some(name) { "by {quoted(name)}" } else { "since no rule applies" }
+    "{escaped(@event)} {what}, {why}"
   }
 }
 

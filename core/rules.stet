@@ -1,5 +1,6 @@
 // The user's table of rules, and the mistakes that it's refused for.
 import ./conditions { Compared, Condition }
+import ./escaping { quoted }
 import ./events { Event }
 
 // What continuing an episode does to its window.
@@ -52,10 +53,10 @@ pub type InvalidRules =
 InvalidRules is Shown {
   fn text(self) -> Text {
     match self {
-      :repeated_name(name) => "two rules are named \"{name}\""
-      :negative_duration(name) => "rule \"{name}\" has a negative duration"
+      :repeated_name(name) => "two rules are named {quoted(name)}"
+      :negative_duration(name) => "rule {quoted(name)} has a negative duration"
       :negative_default_window => "the default window is negative"
-      :limit_without_joining(name) => "rule \"{name}\" has a count limit, but joins no episode"
+      :limit_without_joining(name) => "rule {quoted(name)} has a count limit, but joins no episode"
     }
   }
 }

@@ -3,6 +3,7 @@ part of explanations
 
 import time
 import ./conditions { Field }
+import ./escaping { escaped, quoted }
 
 Explanation is Shown {
   fn text(self) -> Text {
@@ -18,8 +19,8 @@ Explanation is Shown {
 
 Check is Shown {
   fn text(self) -> Text {
-    target = if @episode is some(id) { " on {id}" } else { "" }
-    "\"{@rule}\"{target}: {@verdict}"
+    target = if @episode is some(id) { " on {escaped(id)}" } else { "" }
+    "{quoted(@rule)}{target}: {@verdict}"
   }
 }
 
@@ -57,14 +58,14 @@ table field_text(field: Field) -> Text {
   :new_kind     => "the kind"
   :first_kind   => "the first event's kind"
   :latest_kind  => "the latest event's kind"
-  :new(name)    => "\"{name}\""
-  :first(name)  => "the first event's \"{name}\""
-  :latest(name) => "the latest event's \"{name}\""
+  :new(name)    => quoted(name)
+  :first(name)  => "the first event's {quoted(name)}"
+  :latest(name) => "the latest event's {quoted(name)}"
 }
 
 fn choices_text(values: [Text]) -> Text {
   if values.is_empty() { return "one of an empty list" }
-  values.map(value => "\"{value}\"").join(" or ")
+  values.map(value => quoted(value)).join(" or ")
 }
 
 fn found_text(found: Found) -> Text {
@@ -76,7 +77,7 @@ fn found_text(found: Found) -> Text {
 }
 
 fn value_text(value: Text?) -> Text {
-  if value is some(text) { "\"{text}\"" } else { "missing" }
+  if value is some(text) { quoted(text) } else { "missing" }
 }
 
 // Such as "90d" or "1h 30m". Nothing is rounded, since a microsecond can decide a placement.

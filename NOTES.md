@@ -1,22 +1,5 @@
 # Notes
 
-## Open questions about the spec
-- **What does replacing do to the old episode?** Here the event begins a new episode that names the
-  old one. The old one keeps its events, and never takes another.
-- **What is recency?** Here it's the episode whose latest event is latest, and not the one that
-  began last or closes last.
-- **Which of two events at the same time is first?** Arrival can't decide, or a late event would
-  group differently. Here it's the lower `sequence`, and then the lower id, byte by byte. So with
-  dates alone and no `sequence`, r10 comes before r9, which can change who falls past a count limit.
-- **Is an event at the very end of a window inside it?** Here it is, so "within 30 days" takes day 30.
-- **Should an explanation always name an episode that was only just missed?** Here it leaves one out
-  if an earlier event already found it out of every rule's reach. With a 30-day window, a pump repair
-  on day 31 is told when the pump's claim closed, but not if a belt repair came just before it.
-- **Is an empty attribute a missing one?** Here it's a value, so two repairs whose part is "" are
-  repairs of the same part. A caller has to leave blank attributes out.
-- **Does a table with a very long `closed_within` have to be fast?** Here one such rule keeps every
-  episode in play, even if no event uses it, so twice the history takes four times as long.
-
 ## What must always hold
 1. Every event belongs to exactly one episode.
 2. When several episodes could take an event, the earlier rule wins, and then the more recent episode.
@@ -24,12 +7,20 @@
 4. No event joins an episode against a rule's window, limits or conditions, or joins one that was
    replaced.
 5. The report of a late event names everything that it changed, and nothing else.
-6. An explanation gives the reasons that really decided.
+6. An explanation gives the reasons that really decided, and every reason that it gives is true.
 7. No event is counted twice, and one that's refused changes nothing.
 8. Whatever text the caller supplies, a printed explanation has one line for the placement, one for
    each check, and at most the closing line.
+9. An explanation names the near miss of each rule that it tries on episodes, up to and including the
+   chosen one, if that episode's latest event is among the 100 just before the one explained.
 
 ## Other rules
+- A replaced episode keeps its events, and never takes another. The new one names it.
+- Recency goes by an episode's latest event, and not by when it began or closes.
+- A window includes its last instant, so "within 30 days" takes day 30.
+- Events at the same time go by the lower `sequence`, and then by the lower id, byte by byte.
+- An empty attribute is a value, so two repairs whose part is "" are repairs of the same part.
+- A table with a very long `closed_within` may be slow, even if no event uses that rule.
 - An event that arrives late and becomes the first of an episode gives the episode its id. The report
   has the old id as dissolved, the new one as created, and the other events as regrouped.
 - A report also lists an event that stays in its episode with another outcome or rule.
@@ -40,7 +31,12 @@
 - The time that an episode has been closed is measured from the end of its window, or from the event
   that closed it.
 - An explanation gives one reason for each rule and episode that don't fit. It leaves out episodes that
-  were replaced, or were out of every rule's reach by the previous event, and says that it did.
+  were replaced, and but for near misses, those that were out of every rule's reach by the previous event.
+- A rule's near miss is the most recent episode, not replaced, of which all its conditions on kinds and
+  attributes hold, as the episodes stood just before the event. Windows, count limits, `:within` and
+  `:beyond` play no part in finding it. It's listed once, by recency, with the usual reason.
+- `omits_episodes` and the closing line say that some episode was replaced or out of reach, even if each
+  such episode is listed as a near miss.
 - A printed line ends at a line feed. Only quotes, backslashes and the characters below the space are
   escaped, so U+0085, U+2028 and U+2029 print as they are.
 - An event can't be removed or corrected. Make a new history from the right events.

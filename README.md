@@ -44,6 +44,9 @@ Events are taken in order of time, then `sequence`, then id. Each goes by the fi
 If that rule fits several episodes, it takes the one whose latest event is latest. If no rule fits,
 the event starts an episode with the table's default window.
 
+Ids are compared as bytes, so r10 comes before r9. If you have only dates, set each event's `sequence`,
+or the ids will decide the order within a day, and so which event falls past a count limit.
+
 An episode is *open* through the last instant of its window, unless an event has closed or replaced
 it. Its id is that of its first event.
 
@@ -59,7 +62,8 @@ it. Its id is that of its first event.
 Every condition in `when` has to hold. A field is a kind (`:new_kind`, `:first_kind`, `:latest_kind`)
 or an attribute (`:new("part")`, `:first("part")`, `:latest("part")`) of the new event, or of the
 episode's first or latest one. Values are text, and are compared exactly. No condition holds of a
-missing attribute, not even `:none_of` or `:different`.
+missing attribute, not even `:none_of` or `:different`. An empty attribute is a value, so two repairs
+whose part is "" are of the same part. A blank is best left out.
 
 | Condition | Holds if |
 |-|-|

@@ -94,11 +94,21 @@ Placements, explanations and failures print your ids, kinds, names and values es
 string, so a line break is `\n` and a quote is `\"`. An explanation prints one line for the placement,
 one for each check, and a closing line if `omits_episodes` is true. The data has your text unchanged.
 
+## Near misses
+An explanation tries a rule on each episode that's in play (see Cost), and also on the rule's *near miss*.
+That's the most recent episode, not replaced, of which all the rule's conditions on kinds and attributes
+hold, whatever its window, count limits, `:within` and `:beyond` say. So a pump repair that's two days
+too late is told when the pump's claim closed, even if other repairs came between.
+
+A near miss that's out of play is listed only if its latest event is among the 100 events just before
+the one explained. Rules after the chosen one list only what would have fitted.
+
 ## Cost
 An event is compared with the episodes that are *in play*: those that are open, or closed recently
 enough for some rule. A late one also replays the events after it, so load a backlog with
 `History.of`. Explaining an event, or asking what was open, costs about what adding an event did
-at that point in the history, however many events a window spans.
+at that point in the history, however many events a window spans. Explaining also looks at up to 100
+earlier events for each rule's near miss.
 
 In bench/main.stet, with about ten episodes in play, adding an event in order takes about 1 µs, and
 a million events take about a second to group or replay. With a thousand open at once, an event takes

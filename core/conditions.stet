@@ -71,6 +71,9 @@ pub fn Condition.needs_episode(self) -> Bool {
   }
 }
 
+// Whether it looks at times, and not at kinds or attributes.
+pub fn Condition.is_about_time(self) -> Bool { self is :within(_, _) | :beyond(_, _) }
+
 fn Field.needs_episode(self) -> Bool {
   match self {
     :new_kind | :new(_) => false

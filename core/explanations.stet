@@ -35,10 +35,13 @@ pub data Explanation {
   // In order of precedence: all that was tried before the choice, the choice, and then whatever
   // else would have fitted.
   checks: List<Check>,
-  // Whether there were episodes that no rule was tried on. Each of them had been replaced, or had
-  // closed too long before the previous event for any rule to take it.
+  // Whether some episode had been replaced, or had closed too long before the previous event for
+  // any rule to take it. No rule is tried on such an episode, unless it's that rule's near miss.
   omits_episodes: Bool,
 }
+
+// How many events back a near miss is looked for, so that a long history is no dearer to explain.
+const near_miss_limit = 100
 
 pub fn explain(line: Timeline, position: Size) -> Explanation {
   require position < line.entries.size
@@ -132,13 +135,39 @@ fn try_rule(line: Timeline, position: Size, index: Size, heads: [Size]) -> List<
     return [Check { rule: rule.name, episode: none, verdict: :no_episode }]
   }
 
-  prove if timeline.lists_live_heads(line.rules, line.entries[..position], heads) {
-    every head in heads {
-      head < position and is_tried(line, position, Choice { rule: index, head })
+  heads_to_try(line, position, index, heads).map(head => try_episode(line, position, index, head))
+}
+
+// The heads that are in play and the rule's near miss, the most recent first.
+fn heads_to_try(line: Timeline, position: Size, index: Size, heads: [Size]) -> List<Size> {
+  require position < line.entries.size and index < line.rules.list.value.size
+
+  var tried = heads.reversed()
+  if near_miss(line, position, index) is some(missed) and not tried.has(missed) {
+    tried.insert(tried.partition_point(head => head > missed), missed)
+  }
+
+  tried
+}
+
+// The most recent head that meets the rule's conditions on kinds and attributes. A rule that comes
+// after the chosen one missed nothing.
+fn near_miss(line: Timeline, position: Size, index: Size) -> Size? {
+  require position < line.entries.size and index < line.rules.list.value.size
+
+  entry = line.entries[position]
+  if entry.choice is some(choice) and choice.rule < index { return none }
+
+  rule = line.rules.list.value[index]
+  for head in reverse max(position - near_miss_limit, 0)..position {
+    if not line.was_head(head, position) { continue }
+    compared = timeline.compared(line.entries, head, entry.event)
+    if rule.when.all(condition => condition.is_about_time() or compared.meets(condition)) {
+      return head
     }
   }
 
-  heads.reversed().map(head => try_episode(line, position, index, head))
+  none
 }
 
 fn try_episode(line: Timeline, position: Size, index: Size, head: Size) -> Check {

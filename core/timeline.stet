@@ -146,20 +146,20 @@ pub fn Timeline.heads_before(self, position: Size) -> List<Size> {
   }
 
   spec past = @entries[..position]
-  prove every head in 0..position {
-    is_head(past, head) == not (@successors[head] is some(next) and next < position)
-  }
-
   prove every head in 0..checkpoint.position {
     if is_live(@rules, past, head) { is_live(@rules, @entries[..checkpoint.position], head) }
   }
 
-  heads.retain(head => {
-    is_superseded = @successors[head] is some(next) and next < position
-    not is_superseded and is_in_reach(@rules, @entries[head], now)
-  })
-
+  heads.retain(head => @was_head(head, position) and is_in_reach(@rules, @entries[head], now))
   heads
+}
+
+// Whether an entry was still a head just before the event at this position.
+pub fn Timeline.was_head(self, head: Size, position: Size) -> Bool {
+  require head < position <= @entries.size
+  claim result == is_head(@entries[..position], head)
+
+  not (@successors[head] is some(next) and next < position)
 }
 
 // The index of the last checkpoint that's at or before this position.

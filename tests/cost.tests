@@ -1,6 +1,7 @@
 // A call's cost goes by the episodes that are in play, and not by the history's length. Each of
 // these tests would run far past a test's limit if a call cost as much as the events before it.
 import episodes { Event, History, Rule, Rules }
+import ./repairs { claims, repair, repeat_rule }
 import ./worlds { World }
 
 const month = 24h * 30
@@ -36,6 +37,12 @@ test "an episode that stays open is looked up after each of a long run of other 
     _ = history.add(alarm(n))
     expect history.episode("pass")?.events.size == 1
   }
+}
+
+test "an event that resembles no earlier one is explained without searching them all" {
+  events = List.filled_by(100_000, n => repair("r{n}", n * 31, "part {n}"))
+  history = claims([repeat_rule()], events)
+  for event in events { expect history.explain(event.id)?.checks.size == 1 }
 }
 
 fn long_world() -> World { World.long(seed: each(0..4), size: 100_000) }

@@ -8,17 +8,23 @@ pub data Grouped {
   placements: List<Placement>,
   // For each event, the rules and episodes that fitted it, best first.
   fitted: List<List<(Text, Text?)>>,
+  // For each event, the rules and episodes that its explanation names, in order.
+  listed: List<List<Listed>>,
 }
+
+pub data Listed { rule: Text, episode: Text, is_in_play: Bool }
 
 data Group { episode: Episode, members: List<Event>, joined_by: List<Text>, touched: Int }
 
 pub fn group(rules: [Rule], default_window: Duration, events: [Event]) -> Grouped {
   var groups = List<Group>(), placements = List<Placement>(), fitted = List<List<(Text, Text?)>>()
+  var listed = List<List<Listed>>()
   for turn, event in events.sorted_by(event => (event.at, event.sequence, event.id[..])) {
     ranked = options(rules, groups, event).sorted_by(option => (option.rule, -option.touched))
     fitted.push(
       ranked.map(option => (rules[option.rule].name, groups.get(option.group)?.episode.id))
     )
+    listed.push(listing(rules, groups, ranked, event, turn))
     some(chosen) = ranked.first() else {
       groups.push(begin(event, turn, default_window, none))
       placements.push(Placement {
@@ -51,7 +57,7 @@ pub fn group(rules: [Rule], default_window: Duration, events: [Event]) -> Groupe
     placements.push(Placement { event: event.id, episode, outcome, rule: rule.name })
   }
 
-  Grouped { episodes: groups.map(each => each.episode), placements, fitted }
+  Grouped { episodes: groups.map(each => each.episode), placements, fitted, listed }
 }
 
 data Option { rule: Int, group: Int = -1, touched: Int = -1 }
@@ -72,6 +78,66 @@ fn options(rules: [Rule], groups: [Group], event: Event) -> List<Option> {
   }
 
   found
+}
+
+// All that fits, and up to the choice, each episode that's in play or is the rule's near miss.
+fn listing(
+  rules: [Rule],
+  groups: [Group],
+  ranked: [Option],
+  event: Event,
+  turn: Int,
+) -> List<Listed> {
+  previous = groups.max_by(each => each.touched)?.members.last()?.at else return []
+  standing = groups.filter(each => each.episode.ending is not :replaced(_))
+  recent_first = standing.sorted_by(each => -each.touched)
+
+  var found = List<Listed>(), is_decided = false
+  for r, rule in rules {
+    (own, others) =
+      (rule.when.filter(is_on_new_event), rule.when.filter(c => not is_on_new_event(c)))
+    if not own.all(condition => holds(condition, event, [])) { continue }
+    if rule.action is :starts(_) and others.is_empty() {
+      is_decided = true
+      continue
+    }
+
+    near_miss = recent_first.first_where(each => {
+      others.all(c => c is :within(_, _) | :beyond(_, _) or holds(c, event, each.members))
+    })
+
+    for each in recent_first {
+      is_in_play = previous - each.episode.open_until <= longest_grace(rules)
+      is_missed = near_miss?.touched == each.touched and turn - each.touched <= 100
+      is_fit = ranked.any(option => option.rule == r and option.touched == each.touched)
+      if is_fit or (not is_decided and (is_in_play or is_missed)) {
+        found.push(Listed { rule: rule.name, episode: each.episode.id, is_in_play })
+      }
+
+      is_decided = is_decided or is_fit
+    }
+  }
+
+  found
+}
+
+fn is_on_new_event(condition: Condition) -> Bool {
+  match condition {
+    :one_of(field, _) | :none_of(field, _) => field is :new_kind | :new(_)
+    :same(a, b) | :different(a, b) => a is :new_kind | :new(_) and b is :new_kind | :new(_)
+    :within(_, _) | :beyond(_, _) => false
+  }
+}
+
+fn longest_grace(rules: [Rule]) -> Duration {
+  var longest = 0s
+  for rule in rules {
+    if rule.action is :reopens(limit, _) | :replaces(some(limit), _) {
+      longest = max(longest, limit)
+    }
+  }
+
+  longest
 }
 
 fn fits(rule: Rule, candidate: Group, event: Event) -> Bool {

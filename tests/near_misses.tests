@@ -1,5 +1,7 @@
-import episodes { Check, Event, Explanation, Rule }
+import episodes { Check, Event, Explanation, History, Rule }
+import random
 import ./repairs { claims, day, repair, repeat_rule }
+import ./worlds { World }
 
 fn explain_last(take list: List<Rule>, events: [Event]) -> Explanation {
   claims(list, copy events).explain(events[events.size - 1].id) else panic("it was added")
@@ -100,4 +102,57 @@ test "the chosen rule's near miss comes before the choice, and a later rule's is
     `"repeat" on c1: chosen`,
     `"again" on c1: fits, but an earlier rule won`,
   ]
+}
+
+test "a repair that begins a new claim is always told of that part's earlier claim" {
+  var rng = random.new(1), told = 0
+  for _ in 0..500 {
+    var events = List<Event>()
+    for n in 0..24 {
+      events.push(repair("r{n}", rng.below(730), "part {rng.below(6)}"))
+    }
+
+    history = claims([repeat_rule()], events)
+
+    var latest_claims = Map<Text, Text>()
+    for placement in history.placements() {
+      part = (try history.event(placement.event)).attributes["part"]
+      if placement.outcome is :started and latest_claims.get(part) is some(earlier) {
+        checks = (try history.explain(placement.event)).checks
+        expect checks.any(check => check.episode == earlier and check.verdict is :closed(_))
+        told += 1
+      }
+
+      latest_claims[part] = placement.episode
+    }
+  }
+
+  expect told > 5000
+}
+
+// Returns how many of the episodes that were listed were out of play.
+fn expect_listed_as_in_model(world: World) -> Int {
+  var history = History.new(world.rules())
+  for event in world.events { _ = history.add(event) }
+
+  expected = world.expected(world.events.size)
+  for n, placement in expected.placements {
+    explanation = history.explain(placement.event) else panic("it was added")
+    expect explanation.checks.filter_map(check => (check.rule, try check.episode))
+      == expected.listed[n].map(each => (each.rule, each.episode))
+  }
+
+  expected.listed.sum(all => all.count(each => not each.is_in_play))
+}
+
+test "an explanation lists just the episodes that the model does, in order" {
+  var near_misses = 0
+  for seed in 0..1000 { near_misses += expect_listed_as_in_model(World.new(seed)) }
+  expect near_misses > 500
+}
+
+test "it lists the same as the model where near misses are about as far back as the limit" {
+  var near_misses = 0
+  for seed in 0..20 { near_misses += expect_listed_as_in_model(World.wide(seed)) }
+  expect near_misses > 500
 }

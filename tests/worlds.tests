@@ -19,6 +19,20 @@ pub fn World.new(seed: Int) -> World {
   World { list, default_window: some_duration(edit rng), events }
 }
 
+// A history of 250 events on 60 parts, whose rules each keep to one part. A part's previous event
+// is often about a hundred back.
+pub fn World.wide(seed: Int) -> World {
+  var world = World { ..World.new(seed), events: [] }, rng = random.new(seed)
+  for edit rule in world.list { rule.when.push(:same(:new("part"), :latest("part"))) }
+  for n in 0..250 {
+    var event = some_event(edit rng, "e{n}", 250)
+    event.attributes["part"] = "p{rng.below(60)}"
+    world.events.push(event)
+  }
+
+  world
+}
+
 // A long history, in time order, with at most four episodes in play however long the windows are.
 // Each rule keeps to one topic, and the last takes whatever the others leave, so a topic has one
 // episode at a time. The first event has a topic of its own, so nothing ever follows it.

@@ -147,6 +147,8 @@ These hold for any table and any events.
   else that fitted. Each verdict is true, and so are the values, times and limits in it.
   It never leaves out an episode that a rule could have taken. `omits_episodes` is true just when
   an earlier event's episode is no longer in play.
+- It names the near miss of each rule that it tries on episodes, up to and including the chosen one,
+  within the limit of 100 events. It lists no other episode that's out of play, and none twice for a rule.
 - `Rules.new`, `History.of`, `add` and the lookups never panic, unless memory runs out.
 
 **Where the proofs stop**
@@ -159,7 +161,7 @@ These are only tested too:
 - the English that placements, explanations and failures print as, with its escapes and its lines
 - which reason a refused table is given, and which id a `Conflict` names
 - `Event.new` and `Change.is_move`
-- how soon an episode that no rule can take drops out of play, and so out of explanations
+- how soon an episode that no rule can take drops out of play, after which only a near miss is listed
 - that lookups and slightly late events stay cheap in a long history. The times under Cost are only
   measured.
 

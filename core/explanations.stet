@@ -135,16 +135,39 @@ fn try_rule(line: Timeline, position: Size, index: Size, heads: [Size]) -> List<
     return [Check { rule: rule.name, episode: none, verdict: :no_episode }]
   }
 
-  heads_to_try(line, position, index, heads).map(head => try_episode(line, position, index, head))
+  to_try = heads_to_try(line, position, index, heads)
+  prove if timeline.lists_live_heads(line.rules, line.entries[..position], heads) {
+    every head in to_try {
+      head < position and is_tried(line, position, Choice { rule: index, head })
+    }
+  }
+
+  to_try.map(head => try_episode(line, position, index, head))
 }
 
 // The heads that are in play and the rule's near miss, the most recent first.
 fn heads_to_try(line: Timeline, position: Size, index: Size, heads: [Size]) -> List<Size> {
   require position < line.entries.size and index < line.rules.list.value.size
+  claim never panics
+  claim if timeline.lists_live_heads(line.rules, line.entries[..position], heads) {
+    result == tried_heads(line, position, index, position)
+  }
 
   var tried = heads.reversed()
   if near_miss(line, position, index) is some(missed) and not tried.has(missed) {
     tried.insert(tried.partition_point(head => head > missed), missed)
+  }
+
+  prove if timeline.lists_live_heads(line.rules, line.entries[..position], heads) {
+    tried == tried_heads(line, position, index, position)
+  } by {
+    prove every j in 0..tried.size {
+      every i in 0..j { tried[i] > tried[j] }
+    }
+
+    spec wanted = tried_heads(line, position, index, position)
+    prove every head: Size { tried.has(head) == wanted.has(head) }
+    same_members_sorted(tried, wanted, (a, b) => a > b)
   }
 
   tried
@@ -154,12 +177,17 @@ fn heads_to_try(line: Timeline, position: Size, index: Size, heads: [Size]) -> L
 // after the chosen one missed nothing.
 fn near_miss(line: Timeline, position: Size, index: Size) -> Size? {
   require position < line.entries.size and index < line.rules.list.value.size
+  claim every head: Size {
+    (result == head) == is_near_miss(line, position, index, head)
+  }
 
   entry = line.entries[position]
   if entry.choice is some(choice) and choice.rule < index { return none }
 
   rule = line.rules.list.value[index]
   for head in reverse max(position - near_miss_limit, 0)..position {
+    invariant every later in head..position { not is_alike(line, position, index, later) }
+
     if not line.was_head(head, position) { continue }
     compared = timeline.compared(line.entries, head, entry.event)
     if rule.when.all(condition => condition.is_about_time() or compared.meets(condition)) {

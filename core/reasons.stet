@@ -3,6 +3,8 @@
 part of explanations
 
 pub spec fn Explanation.explains(self, line: Timeline, position: Int) -> Bool {
+  opaque
+
   entry = line.entries.get(position) else return false
   @placement == grouping.placement_at(line, position)
     and @open_until == entry.standing.open_until
@@ -38,14 +40,46 @@ pub spec fn is_told(line: Timeline, position: Int, trial: Choice) -> Bool {
     or (is_tried(line, position, trial) and outranks(trial.rule, trial.head, entry.choice))
 }
 
-// A rule is tried on each episode that's in play, or else once, on the event alone.
+// A rule is tried on each episode that's in play and its near miss, or else once, on the event
+// alone.
 pub spec fn is_tried(line: Timeline, position: Int, trial: Choice) -> Bool {
   entry = line.entries.get(position) else return false
   rule = line.rules.list.value.get(trial.rule) else return false
   if rule.suits(entry.event) and rule.needs_episode() and has_live_heads(line, position) {
-    trial.head is some(head) and is_live(line.rules, line.entries[..position], head)
+    trial.head is some(head) and is_live_or_missed(line, position, trial.rule, head)
   } else {
     trial.head is none
+  }
+}
+
+pub spec fn is_live_or_missed(line: Timeline, position: Int, index: Int, head: Int) -> Bool {
+  0 <= position <= line.entries.size
+    and (is_live(line.rules, line.entries[..position], head)
+      or is_near_miss(line, position, index, head))
+}
+
+// The rule isn't after the chosen one, and this is the most recent head that's alike for it, and is
+// among the 100 events before this position.
+pub spec fn is_near_miss(line: Timeline, position: Int, index: Int, head: Int) -> Bool {
+  entry = line.entries.get(position) else return false
+  (if entry.choice is some(choice) { index <= choice.rule } else { true })
+    and position - 100 <= head < position
+    and is_alike(line, position, index, head)
+    and every later in head + 1..position { not is_alike(line, position, index, later) }
+}
+
+// The episode hadn't been replaced, and meets all the rule's conditions on kinds and attributes.
+pub spec fn is_alike(line: Timeline, position: Int, index: Int, head: Int) -> Bool {
+  opaque
+
+  entry = line.entries.get(position) else return false
+  rule = line.rules.list.value.get(index) else return false
+  latest = line.entries.get(head) else return false
+  first = line.entries.get(latest.standing.first) else return false
+  timeline.is_head(line.entries[..position], head) and every condition in rule.when {
+    if condition is :one_of(_, _) | :none_of(_, _) | :same(_, _) | :different(_, _) {
+      condition.holds_of(entry.event, first.event, latest.event)
+    }
   }
 }
 
@@ -133,12 +167,63 @@ pub spec fn is_in_play(line: Timeline, position: Int, first: Int) -> Bool {
   }
 }
 
+// A rule that's tried on episodes always has a true check of its near miss, even if it was chosen.
+pub proof fn near_miss_is_named(
+  explanation: Explanation,
+  line: Timeline,
+  position: Size,
+  index: Size,
+  head: Size,
+) {
+  require explanation.explains(line, position), is_near_miss(line, position, index, head)
+  require line.rules.list.value.get(index) is some(rule)
+    and rule.suits(line.entries[position].event)
+    and rule.needs_episode()
+
+  spec trial = Choice { rule: index, head }
+
+  claim any check in explanation.checks { check.is_true_of(line, position, trial) }
+
+  spec past = line.entries[..position]
+  prove timeline.is_placed(line.rules, past, line.entries[position])
+  prove is_live(line.rules, past, position - 1)
+  prove is_tried(line, position, trial)
+  prove if line.entries[position].choice is some(choice) and choice.rule == index {
+    choice.head is some(chosen) and chosen < position and is_alike(line, position, index, chosen)
+  }
+
+  prove is_told(line, position, trial)
+}
+
 // What a rule is tried on, in order.
 spec fn targets(line: Timeline, position: Int, index: Int, heads: [Size]) -> List<Size?> {
   rule = line.rules.list.value.get(index) else return []
   entry = line.entries.get(position) else return []
   if not rule.suits(entry.event) or not rule.needs_episode() or heads.is_empty() { return [none] }
-  heads.reversed().map(head => some(head))
+  tried_heads(line, position, index, position).map(head => some(head))
+}
+
+// Those of the first `count` entries that are live heads or the near miss, the most recent first.
+spec fn tried_heads(line: Timeline, position: Int, index: Int, count: Int) -> List<Size> {
+  claim every head: Size {
+    result.has(head)
+      == (head < count <= position <= line.entries.size
+        and is_live_or_missed(line, position, index, head))
+  }
+
+  claim every j in 0..result.size {
+    result[j] < count and every i in 0..j { result[i] > result[j] }
+  }
+
+  decreases count
+
+  if not (0 < count <= position <= line.entries.size) { return [] }
+  older = tried_heads(line, position, index, count - 1)
+  if is_live_or_missed(line, position, index, count - 1) {
+    [Size(count - 1)] + older
+  } else {
+    older
+  }
 }
 
 proof fn targets_are_tried(line: Timeline, position: Size, index: Size, heads: [Size]) {
@@ -160,6 +245,10 @@ proof fn targets_are_tried(line: Timeline, position: Size, index: Size, heads: [
   claim every j in 0..tried.size {
     every i in 0..j { tried[i] is some(a) and tried[j] is some(b) and a > b }
   }
+
+  spec to_try = tried_heads(line, position, index, position)
+  spec wrapped = to_try.map(head => some(head))
+  prove every head in to_try { wrapped.has(some(head)) }
 }
 
 proof fn verdict_says_rank(line: Timeline, position: Size, trial: Choice, check: Check) {

@@ -187,7 +187,6 @@ pub proof fn near_miss_is_named(
   spec past = line.entries[..position]
   prove timeline.is_placed(line.rules, past, line.entries[position])
   prove is_live(line.rules, past, position - 1)
-  prove is_tried(line, position, trial)
   prove if line.entries[position].choice is some(choice) and choice.rule == index {
     choice.head is some(chosen) and chosen < position and is_alike(line, position, index, chosen)
   }

@@ -31,10 +31,7 @@
 - The time that an episode has been closed is measured from the end of its window, or from the event
   that closed it.
 - An explanation gives one reason for each rule and episode that don't fit. It leaves out episodes that
-  were replaced, and but for near misses, those that were out of every rule's reach by the previous event.
-- A rule's near miss is the most recent episode, not replaced, of which all its conditions on kinds and
-  attributes hold, as the episodes stood just before the event. Windows, count limits, `:within` and
-  `:beyond` play no part in finding it. It's listed once, by recency, with the usual reason.
+  were replaced. One that was out of every rule's reach by the previous event is listed only as a near miss.
 - `omits_episodes` and the closing line say that some episode was replaced or out of reach, even if each
   such episode is listed as a near miss.
 - A printed line ends at a line feed. Only quotes, backslashes and the characters below the space are

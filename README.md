@@ -95,13 +95,15 @@ string, so a line break is `\n` and a quote is `\"`. An explanation prints one l
 one for each check, and a closing line if `omits_episodes` is true. The data has your text unchanged.
 
 ## Near misses
-An explanation tries a rule on each episode that's in play (see Cost), and also on the rule's *near miss*.
-That's the most recent episode, not replaced, of which all the rule's conditions on kinds and attributes
-hold, whatever its window, count limits, `:within` and `:beyond` say. So a pump repair that's two days
-too late is told when the pump's claim closed, even if other repairs came between.
+When an explanation tries a rule on episodes, it takes those that are in play (see Cost), and also the
+rule's *near miss*. That's the most recent episode, not replaced, of which all the rule's conditions on
+kinds and attributes hold, as things stood just before the event. Windows, count limits, `:within` and
+`:beyond` play no part in finding it. So a pump repair that's two days too late is told when the pump's
+claim closed, even if other repairs came between.
 
 A near miss that's out of play is listed only if its latest event is among the 100 events just before
-the one explained. Rules after the chosen one list only what would have fitted.
+the one explained. It has its place by recency, and the reason that any episode would get. Rules after
+the chosen one list only what would have fitted.
 
 ## Cost
 An event is compared with the episodes that are *in play*: those that are open, or closed recently

@@ -1,18 +1,29 @@
 # Notes
 
+## Open question
+- When several ids are in conflict, which should `History.of` name? It used to name the first that it
+  met in time order. Loading is now to give what a batch gives, which is the lowest id, but old programs
+  are also to keep their answers. It names the lowest. It refuses the same unrevised lists as before.
+
 ## What must always hold
-1. Every event belongs to exactly one episode.
+1. Every standing event belongs to exactly one episode. A withdrawn or stale one is in no episode, count,
+   event lookup or explanation.
 2. When several episodes could take an event, the earlier rule wins, and then the more recent episode.
-3. A late event gives the same grouping as the whole history in time order.
+3. A late event gives the same grouping as the whole history in time order. However records are ordered or
+   split into batches, if none is refused, every placement, episode and explanation is as if only the
+   standing events had ever been sent.
 4. No event joins an episode against a rule's window, limits or conditions, or joins one that was
    replaced.
-5. The report of a late event names everything that it changed, and nothing else.
+5. The report of a late event or of a batch names everything that it changed, and nothing else.
 6. An explanation gives the reasons that really decided, and every reason that it gives is true.
-7. No event is counted twice, and one that's refused changes nothing.
+7. No event is counted twice, and an event or a batch that's refused changes nothing.
 8. Whatever text the caller supplies, a printed explanation has one line for the placement, one for
    each check, and at most the closing line.
 9. An explanation names the near miss of each rule that it tries on episodes, up to and including the
    chosen one, if that episode's latest event is among the 100 just before the one explained.
+10. For each id, the record with the highest revision stands, whenever it arrived. Revisions play no part
+    in the order of events or in any rule.
+11. A history's standing records, applied to an empty one with the same table, give one that behaves alike.
 
 ## Other rules
 - A replaced episode keeps its events, and never takes another. The new one names it.
@@ -36,4 +47,10 @@
   such episode is listed as a near miss.
 - A printed line ends at a line feed. Only quotes, backslashes and the characters below the space are
   escaped, so U+0085, U+2028 and U+2029 print as they are.
-- An event can't be removed or corrected. Make a new history from the right events.
+- An event and a withdrawal with the same id and revision are different records, so they conflict, in
+  `add` too. The conflict's words are still "two different events have the id".
+- `add` takes an event of any revision if its id has no record.
+- A withdrawal is remembered for good, and a higher one takes its place with an empty report.
+- The order of an event's attributes makes neither a conflict nor a correction.
+- A correction alters an episode only if it changes its list of ids, its window, its ending or what it
+  replaces. One that puts another of its events first gives it a new id, as a late event does.

@@ -3,10 +3,10 @@
 pub module
 
 import ./core/conditions
-import ./core/escaping { quoted }
 import ./core/events
 import ./core/explanations
 import ./core/grouping
+import ./core/records
 import ./core/reports { Tail }
 import ./core/rules
 import ./core/timeline
@@ -25,6 +25,10 @@ pub type Entry = timeline.Entry
 pub type Timeline = timeline.Timeline
 
 pub type Event = events.Event
+pub type Revision = events.Revision
+
+pub type Record = records.Record
+pub type Conflict = records.Conflict
 
 pub type Condition = conditions.Condition
 pub type Field = conditions.Field
@@ -61,14 +65,6 @@ pub type History {
   claim every id, _ in @stamps { @has_id(id) }
 
 data Stamp { at: Moment, sequence: Int }
-
-// Two events that differ have the same id. Keeping either would make the grouping depend on which
-// of them arrived first.
-pub data Conflict { id: Text }
-
-Conflict is Shown {
-  fn text(self) -> Text { "two different events have the id {quoted(@id)}" }
-}
 
 pub fn History.new(take table: Rules) -> History {
   claim identical(result.timeline.rules, old table) and result.size() == 0

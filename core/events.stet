@@ -1,5 +1,7 @@
 // Events, and the one order that they're processed in.
 
+pub type Revision = Int where it >= 0
+
 // Something that happened to a subject. No two events of a subject share an id.
 pub data Event {
   id: Text,
@@ -8,6 +10,8 @@ pub data Event {
   attributes: Map<Text, Text> = Map(),
   // Orders events that have the same time, lowest first. Their ids settle any tie that's left.
   sequence: Int = 0,
+  // A correction has a higher one than the event that it corrects. Grouping never looks at it.
+  revision: Revision = 0,
 }
 
 pub fn Event.new(id: Str, at: Moment, kind: Str, attributes: [(Str, Str)] = []) -> Event {

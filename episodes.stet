@@ -2,11 +2,13 @@
 
 pub module
 
+part batches
+
 import ./core/conditions
 import ./core/events
 import ./core/explanations
 import ./core/grouping
-import ./core/records
+import ./core/records { settle }
 import ./core/reports { Tail }
 import ./core/rules
 import ./core/timeline
@@ -56,15 +58,16 @@ pub type Found = explanations.Found
 // The events of one subject, such as a travel card or a machine, and the episodes that they form.
 pub type History {
   internal readonly timeline: Timeline,
-  // A late event shifts the positions of others, so an event is found by its place in the order.
+  // There's one for each id that has a record.
   stamps: Map<Text, Stamp>,
 }
   claim every entry in @timeline.entries {
-    @stamps.get(entry.event.id) == Stamp { at: entry.event.at, sequence: entry.event.sequence }
+    @stamps.get(entry.event.id) == :placed(entry.event.at, entry.event.sequence)
   }
-  claim every id, _ in @stamps { @has_id(id) }
+  claim every id, stamp in @stamps { stamp is :withdrawn(_) or @has_id(id) }
 
-data Stamp { at: Moment, sequence: Int }
+// A late event shifts the positions of others, so an event is found by its place in the order.
+type Stamp = placed(at: Moment, sequence: Int) | withdrawn(Revision)
 
 pub fn History.new(take table: Rules) -> History {
   claim identical(result.timeline.rules, old table) and result.size() == 0
@@ -105,8 +108,8 @@ pub fn History.of(take table: Rules, take all: List<Event>) -> History fails Con
       any entry in history.timeline.entries { entry.event == given[i] }
     }
 
-    if history.is_repeat(event) { continue }
-    history.stamps[event.id] = Stamp { at: event.at, sequence: event.sequence }
+    if history.is_stale_or_repeat(event) { continue }
+    history.stamps[event.id] = :placed(event.at, event.sequence)
     history.timeline.push(event)
   }
 
@@ -128,16 +131,17 @@ pub fn History.of(take table: Rules, take all: List<Event>) -> History fails Con
   history
 }
 
-// Adds an event, however late it is, and reports what that changed. An exact repeat changes nothing
-// and returns none, so that a caller doesn't act on one event twice.
+// Adds an event, however late it is, and reports what that changed. An exact repeat or a stale
+// event changes nothing and returns none, so that a caller doesn't act on one event twice. It never
+// corrects or restores an event, since its report couldn't say so.
 pub fn History.add(edit self, take event: Event) -> Report? fails Conflict {
-  claim never panics
-  claim fails == any entry in old @timeline.entries {
-    entry.event.id == old event.id and entry.event != old event
-  }
+  spec known = (old self).record_named(old event.id)
 
-  claim if succeeds { (result is none) == (old self).has_id(old event.id) }
-  claim if (old self).has_id(old event.id) {
+  claim never panics
+  claim fails == (known is some(record) and record.is_challenged_by(old event))
+
+  claim if succeeds { (result is none) == (known is not none) }
+  claim if known is not none {
     identical(self, old self)
   } else {
     @size() == (old self).size() + 1 and every other: Event {
@@ -159,11 +163,11 @@ pub fn History.add(edit self, take event: Event) -> Report? fails Conflict {
       }
   }
 
-  if @is_repeat(event) { return none }
+  if @is_stale_or_repeat(event) { return none }
   position = @timeline.position_for(event)
   before = Tail(@timeline, position)
 
-  @stamps[event.id] = Stamp { at: event.at, sequence: event.sequence }
+  @stamps[event.id] = :placed(event.at, event.sequence)
   @timeline.insert(event)
   after = Tail(@timeline, position)
   report = reports.compare(before, after)
@@ -194,6 +198,17 @@ pub fn History.event(self, id: Str) -> read Event? {
   claim if result is some(event) { event.id == id and @holds(event) }
 
   @timeline.entries[try @position_of(id)].event
+}
+
+// The record that stands for an id, or none if it has never had one.
+pub fn History.record(self, id: Str) -> Record? {
+  if @stamps.get(id) is some(:withdrawn(revision)) { return :withdrawal(id, revision) }
+  :event(try @event(id))
+}
+
+// All the standing records, by id. Applying them to an empty history restores this one.
+pub fn History.records(self) -> List<Record> {
+  @stamps.keys().sorted().map(id => @record(id) else panic("an id with a stamp has a record"))
 }
 
 // Where an event is now, or none if there's no such event.
@@ -303,14 +318,18 @@ pub fn History.open_at(self, at: Moment) -> List<Text> {
   ids
 }
 
-fn History.is_repeat(self, event: Event) -> Bool fails Conflict {
-  claim fails
-    == any entry in @timeline.entries { entry.event.id == event.id and entry.event != event }
-  claim if succeeds { result == @has_id(event.id) }
+fn History.is_stale_or_repeat(self, event: Event) -> Bool fails Conflict {
+  claim fails == (@record_named(event.id) is some(record) and record.is_challenged_by(event))
+  claim if succeeds { result == (@record_named(event.id) is not none) }
 
-  known = @event(event.id) else return false
-  if known != event { fail Conflict { id: event.id } }
-  true
+  if @event(event.id) is some(known) {
+    if event.revision < known.revision or event == known { return true }
+  } else {
+    some(:withdrawn(revision)) = @stamps.get(event.id) else return false
+    if event.revision < revision { return true }
+  }
+
+  fail Conflict { id: event.id }
 }
 
 fn History.position_of(self, id: Str) -> Size? {
@@ -318,14 +337,20 @@ fn History.position_of(self, id: Str) -> Size? {
   claim if result is some(position) { position < @size() }
   claim every i in 0..@size() { (@timeline.entries[i].event.id == id) == (result == i) }
 
-  stamp = try @stamps.get(id)
-  @timeline.position_for(Event { id, at: stamp.at, sequence: stamp.sequence, kind: "" })
+  some(:placed(at, sequence)) = @stamps.get(id) else return none
+  @timeline.position_for(Event { id, at, sequence, kind: "" })
 }
 
 // The claims above are written in these terms.
 
 pub spec fn History.has_id(self, id: Str) -> Bool {
   any entry in @timeline.entries { entry.event.id == id }
+}
+
+pub spec fn History.record_named(self, id: Str) -> Record? {
+  if @stamps.get(id) is some(:withdrawn(revision)) { return :withdrawal(id, revision) }
+  position = try @timeline.entries.find_where(entry => entry.event.id == id)
+  :event(@timeline.entries[position].event)
 }
 
 pub spec fn History.holds(self, event: Event) -> Bool {

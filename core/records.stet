@@ -47,3 +47,8 @@ pub fn settle(known: Map<Text, Record>, take batch: List<Record>) -> Map<Text, R
   if disputed.keys().min() is some(id) { fail Conflict { id } }
   newer
 }
+
+// Whether the event is neither stale nor a repeat of this record.
+pub spec fn Record.is_challenged_by(self, event: Event) -> Bool {
+  event.revision >= @revision() and self != :event(event)
+}

@@ -101,7 +101,7 @@ pub fn Timeline.insert(edit self, take event: Event) {
 }
 
 // Removes the entries from this position on, as if their events had never come, and returns them.
-fn Timeline.rewind(edit self, position: Size) -> List<Entry> {
+pub fn Timeline.rewind(edit self, position: Size) -> List<Entry> {
   require position <= @entries.size
   claim identical(@rules, old @rules)
   claim identical(@entries, (old @entries)[..position])
@@ -180,6 +180,12 @@ pub fn Timeline.successor(self, position: Size) -> Size? {
   }
 
   @successors[position]
+}
+
+// Places events, given in any order, that come after all the others.
+pub fn Timeline.push_all(edit self, take events: List<Event>) {
+  events.sort_with((a, b) => a.is_before(b))
+  for event in take events { @push(event) }
 }
 
 // Places an event that comes after all the others.

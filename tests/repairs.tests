@@ -1,5 +1,5 @@
-// A repair shop's rule, which the tests of explanations share.
-import episodes { Event, History, Rule, Rules }
+// A repair shop's rule, which the tests of explanations and batches share.
+import episodes { Event, History, Revision, Rule, Rules }
 
 pub const day = 24h
 
@@ -17,4 +17,13 @@ pub fn repeat_rule() -> Rule {
 
 pub fn claims(take list: List<Rule>, take events: List<Event>) -> History {
   History.of(Rules.new(list, default_window: day * 30), events)
+}
+
+pub fn pump(id: Str, on_day: Int, revision: Revision = 0) -> Event {
+  Event { ..repair(id, on_day, "pump"), revision }
+}
+
+// Three repairs that form the one episode r1, but only by way of r2.
+pub fn chain() -> History {
+  claims([repeat_rule()], [pump("r1", 0), pump("r2", 25), pump("r3", 50)])
 }

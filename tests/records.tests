@@ -1,0 +1,71 @@
+import bytes { Bytes }
+import codec
+import episodes { Conflict, Event, History, Record }
+import json { Json }
+import ./repairs { chain, claims, day, pump, repeat_rule }
+
+test "a withdrawn event is in no episode, count, event lookup or explanation" {
+  var history = chain()
+  history.apply([:withdrawal("r2", 1)])
+  expect history.size() == 2 and history.episodes().map(each => each.events) == [["r1"], ["r3"]]
+  expect history.event("r2") is none and history.episode("r2") is none
+  expect history.placement("r2") is none and history.explain("r2") is none
+  expect history.open_at(Moment.epoch() + day * 40).is_empty()
+  expect history.record("r2") == :withdrawal("r2", 1) and history.record("r4") is none
+}
+
+test "adding singly ignores a stale event, and never corrects or restores" {
+  var history = chain()
+  history.apply([:withdrawal("r2", 1), :event(pump("r3", 51, 1))])
+  before = copy history
+
+  for event in [pump("r2", 25), pump("r3", 50), pump("r3", 7), pump("r3", 51, 1)] {
+    expect history.add(event) is none
+  }
+
+  for revision in [1, 2] {
+    expect history.add(pump("r2", 25, revision)) fails Conflict { id: "r2" }
+    expect history.add(pump("r3", 52, revision)) fails Conflict { id: "r3" }
+  }
+
+  expect history.add(pump("r3", 51, 2)) fails Conflict { id: "r3" }
+  expect history.records() == before.records() and history.placements() == before.placements()
+}
+
+test "a new id can be added singly at any revision" {
+  var history = chain()
+  expect history.add(pump("r4", 60, 7))?.placement.episode == "r1"
+  expect history.record("r4")?.revision() == 7
+}
+
+test "the records are listed by id, as bytes" {
+  var history = claims([], [pump("r9", 0), pump("é", 1), pump("R", 2)])
+  history.apply([:withdrawal("r10", 0), :withdrawal("", 4)])
+  expect history.records().map(record => copy record.id()) == ["", "R", "r10", "r9", "é"]
+}
+
+data Saved { records: List<Record> }
+
+Saved is Json
+
+test "a history is restored from its records, by way of JSON" {
+  var history = chain(), restored = claims([repeat_rule()], [])
+  history.apply([:withdrawal("r2", 1), :event(pump("r3", 20, 2))])
+  text = json.encode(Saved { records: history.records() })
+  restored.apply(json.decode<Saved>(text).records)
+  expect restored.records() == history.records() and restored.episodes() == history.episodes()
+}
+
+data SavedEvents { events: List<Event> }
+
+SavedEvents is Json, Bytes
+
+// These were written by the package as it was before events had revisions.
+test "an event that was saved without a revision has revision 0" {
+  text = `{"events":[{"id":"r1","at":"1970-01-01T00:00:00.000Z","kind":"repair","attributes":{"part":"pump"},"sequence":0}]}`
+  expect json.decode<SavedEvents>(text).events == [pump("r1", 0)]
+
+  hex = "815cf1a2056b3a503bad42d85d2bd36244706172744470756d704672657061697200427231006244706172744470756d70467265706169720042723100"
+  expect bytes.try_decode<SavedEvents>(try codec.from_hex(hex))?.events
+    == [pump("r1", 0), pump("r1", 0)]
+}

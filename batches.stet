@@ -38,6 +38,7 @@ fn History.revise(edit self, start: Size, take newer: Map<Text, Record>) {
     if not newer.has(entry.event.id) { later.push(take entry.event) }
   }
 
+  @stamps.reserve(newer.size)
   for (id, record) in take newer.into_list() {
     match take record {
       :withdrawal(_, revision) => @stamps.put(id, :withdrawn(revision))

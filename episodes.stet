@@ -8,7 +8,7 @@ import ./core/conditions
 import ./core/events
 import ./core/explanations
 import ./core/grouping
-import ./core/records { settle }
+import ./core/records { is_stale, settle }
 import ./core/reports { Tail }
 import ./core/rules
 import ./core/timeline
@@ -75,7 +75,7 @@ pub fn History.new(take table: Rules) -> History {
   History { timeline: Timeline.new(table), stamps: Map() }
 }
 
-// Groups a whole history, given in any order. An event that's repeated exactly counts once.
+// Groups a whole history, given in any order, as a batch of those events would on an empty one.
 pub fn History.of(take table: Rules, take all: List<Event>) -> History fails Conflict {
   claim never panics
   claim if succeeds { identical(result.timeline.rules, old table) }
@@ -87,47 +87,18 @@ pub fn History.of(take table: Rules, take all: List<Event>) -> History fails Con
 
   claim if succeeds {
     every event in old all {
-      any entry in result.timeline.entries { entry.event == event }
+      is_stale(event, old all) or any entry in result.timeline.entries { entry.event == event }
     }
   }
 
   claim fails == any a in old all {
-    any b in old all { a.id == b.id and a != b }
+    not is_stale(a, old all)
+      and any b in old all { a.id == b.id and a.revision == b.revision and a != b }
   }
 
-  var history = History.new(table), sorted = all
-  sorted.sort_with((a, b) => a.is_before(b))
-  spec given = sorted
-  for done, event in take sorted {
-    invariant identical(history.timeline.rules, old table)
-    invariant every entry in history.timeline.entries {
-      any i in 0..done { identical(entry.event, given[i]) }
-    }
-
-    invariant every i in 0..done {
-      any entry in history.timeline.entries { entry.event == given[i] }
-    }
-
-    if history.is_stale_or_repeat(event) { continue }
-    history.stamps[event.id] = :placed(event.at, event.sequence)
-    history.timeline.push(event)
-  }
-
-  prove every event in old all {
-    history.position_of(event.id) is some(i) and history.timeline.entries[i].event == event
-  }
-
-  // Two events with one id are both equal to the entry that has it.
-  prove every a in old all {
-    every b in old all {
-      if a.id == b.id { a == b }
-    }
-  } by {
-    spec position = history.position_of(a.id) else 0
-    prove history.timeline.entries[position].event == a
-    prove history.timeline.entries[position].event == b
-  }
-
+  var history = History.new(table), batch = List<Record>()
+  for event in take all { batch.push(:event(event)) }
+  history.revise(0, settle(Map(), batch))
   history
 }
 

@@ -33,6 +33,7 @@ Conflict is Shown {
 pub fn settle(known: Map<Text, Record>, take batch: List<Record>) -> Map<Text, Record>
     fails Conflict {
   var newer = Map<Text, Record>(), disputed = Set<Text>()
+  newer.reserve(batch.size)
   for record in take batch {
     id: Text = record.id()
     if (newer.get(id) else known.get(id)) is some(best) and record.revision() <= best.revision() {
@@ -51,4 +52,8 @@ pub fn settle(known: Map<Text, Record>, take batch: List<Record>) -> Map<Text, R
 // Whether the event is neither stale nor a repeat of this record.
 pub spec fn Record.is_challenged_by(self, event: Event) -> Bool {
   event.revision >= @revision() and self != :event(event)
+}
+
+pub spec fn is_stale(event: Event, all: [Event]) -> Bool {
+  any other in all { other.id == event.id and other.revision > event.revision }
 }

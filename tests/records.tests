@@ -38,6 +38,17 @@ test "a new id can be added singly at any revision" {
   expect history.record("r4")?.revision() == 7
 }
 
+test "loading keeps each id's highest revision, and ignores a clash between stale events" {
+  history = claims([], [pump("r1", 0), pump("r1", 9, 2), pump("r1", 3), pump("r1", 12, 1)])
+  expect history.records() == [:event(pump("r1", 9, 2))]
+}
+
+test "loading names the lowest id that's in conflict, and not the earliest" {
+  expect claims([], [pump("r9", 0), pump("r9", 1), pump("r10", 2), pump("r10", 3)]) fails Conflict {
+    id: "r10",
+  }
+}
+
 test "the records are listed by id, as bytes" {
   var history = claims([], [pump("r9", 0), pump("é", 1), pump("R", 2)])
   history.apply([:withdrawal("r10", 0), :withdrawal("", 4)])

@@ -1,11 +1,17 @@
 // Applying many records to a history at once.
 part of episodes
 
-// Applies records that are given in any order. If it fails, nothing has changed.
-pub fn History.apply(edit self, take batch: List<Record>) fails Conflict {
+// Applies records that are given in any order, and reports how the history then differs from what
+// it was. If it fails, nothing has changed.
+pub fn History.apply(edit self, take batch: List<Record>) -> BatchReport fails Conflict {
   known = @records_for(batch)
   newer = settle(known, batch)
-  @revise(@first_affected(newer), newer)
+  corrected = @corrected_by(newer)
+  start = @first_affected(newer)
+
+  before = Tail(@timeline, start)
+  @revise(start, newer)
+  reports.compare_batch(before, Tail(@timeline, start), corrected)
 }
 
 // The records that now stand for a batch's ids.
@@ -17,6 +23,18 @@ fn History.records_for(self, batch: [Record]) -> Map<Text, Record> {
   }
 
   known
+}
+
+// The ids of the events that these records change in more than their revision.
+fn History.corrected_by(self, newer: Map<Text, Record>) -> Set<Text> {
+  var ids = Set<Text>()
+  for id, record in newer {
+    if record is :event(now) and @event(id) is some(was) and not was.says_the_same_as(now) {
+      ids.add(id)
+    }
+  }
+
+  ids
 }
 
 // The first position where these records take an event away or put one in. Only the events from

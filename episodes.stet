@@ -26,6 +26,8 @@ pub type Entry = timeline.Entry
 
 pub type Timeline = timeline.Timeline
 
+pub type EpisodeChanges = reports.EpisodeChanges
+
 pub type Event = events.Event
 pub type Revision = events.Revision
 
@@ -48,6 +50,7 @@ pub type Placement = grouping.Placement
 pub type Outcome = grouping.Outcome
 
 pub type Report = reports.Report
+pub type BatchReport = reports.BatchReport
 pub type Change = reports.Change
 
 pub type Explanation = explanations.Explanation
@@ -126,7 +129,7 @@ pub fn History.add(edit self, take event: Event) -> Report? fails Conflict {
     report.placement == grouping.placement_named(@timeline, old event.id)
       and report.has_regrouped(old @timeline, @timeline)
       and every id: Text {
-        report.accounts_for(
+        report.episodes().accounts_for(
           id,
           grouping.episode_named(old @timeline, id),
           grouping.episode_named(@timeline, id),
@@ -147,13 +150,13 @@ pub fn History.add(edit self, take event: Event) -> Report? fails Conflict {
   prove @timeline.has_distinct_ids()
   proof reports.only_the_tail_regroups(old @timeline, @timeline, position, before, after, report)
   prove every id: Text {
-    report.accounts_for(
+    report.episodes().accounts_for(
       id,
       grouping.episode_named(old @timeline, id),
       grouping.episode_named(@timeline, id),
     )
   } by {
-    reports.only_the_tail_alters(old @timeline, @timeline, position, report, id)
+    reports.only_the_tail_alters(old @timeline, @timeline, position, report.episodes(), id)
   }
 
   report

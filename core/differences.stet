@@ -17,9 +17,13 @@ pub spec fn Report.has_regrouped(self, before: Timeline, after: Timeline) -> Boo
     }
 }
 
+pub spec fn Report.episodes(self) -> EpisodeChanges {
+  EpisodeChanges { created: @created, altered: @altered, dissolved: @dissolved }
+}
+
 // It names the episode once, in the right list, if that's new, altered or gone, and otherwise not
 // at all.
-pub spec fn Report.accounts_for(self, id: Text, was: Episode?, now: Episode?) -> Bool {
+pub spec fn EpisodeChanges.accounts_for(self, id: Text, was: Episode?, now: Episode?) -> Bool {
   @created.count_of(id) == Int(was is none and now is not none)
     and @altered.count_of(id) == Int(was is not none and now is not none and was != now)
     and @dissolved.count_of(id) == Int(was is not none and now is none)
@@ -94,7 +98,7 @@ pub spec fn Tail.has_episodes_of(self, line: Timeline, start: Int) -> Bool {
 }
 
 // Like `accounts_for`, but of what the two tails have of an episode.
-pub spec fn Report.accounts_for_part(self, id: Text, was: Episode?, now: Episode?) -> Bool {
+pub spec fn EpisodeChanges.accounts_for_part(self, id: Text, was: Episode?, now: Episode?) -> Bool {
   is_new = was is none and now is some(part) and part.events.first() == part.id
   is_gone = now is none and was is some(part) and part.events.first() == part.id
   @created.count_of(id) == Int(is_new)
@@ -106,12 +110,12 @@ pub proof fn only_the_tail_alters(
   before: Timeline,
   after: Timeline,
   start: Size,
-  report: Report,
+  changes: EpisodeChanges,
   id: Text,
 ) {
   require differ_from(before, after, start)
-  require report.accounts_for_part(id, part_named(before, start, id), part_named(after, start, id))
-  claim report.accounts_for(id, episode_named(before, id), episode_named(after, id))
+  require changes.accounts_for_part(id, part_named(before, start, id), part_named(after, start, id))
+  claim changes.accounts_for(id, episode_named(before, id), episode_named(after, id))
 
   if before.entries[..start].find_where(entry => entry.event.id == id) is some(first) {
     prove before.entries.find_where(entry => entry.event.id == id) == first

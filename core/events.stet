@@ -20,6 +20,14 @@ pub fn Event.new(id: Str, at: Moment, kind: Str, attributes: [(Str, Str)] = []) 
   event
 }
 
+// Whether two revisions of an event have the same time, sequence, kind and attributes.
+pub fn Event.says_the_same_as(self, other: Event) -> Bool {
+  @at == other.at
+    and @sequence == other.sequence
+    and @kind == other.kind
+    and @attributes == other.attributes
+}
+
 // Arrival plays no part in the order, or a late event could group differently from a punctual one.
 pub fn Event.is_before(self, other: Event) -> Bool {
   claim result == ((@at, @sequence, @id) < (other.at, other.sequence, other.id))

@@ -1,4 +1,4 @@
-// What adding an event changed, found by comparing the end of the timeline before and after.
+// What an event or a batch changed, found by comparing the end of the timeline before and after.
 part differences
 
 import ./grouping {
@@ -26,6 +26,29 @@ pub data Report {
   dissolved: List<Text>,
 }
 
+// The difference between a history before a batch and after it. `withdrawn` is in time order as the
+// history was, and the other lists of events as it is now.
+pub data BatchReport {
+  // Where each event that's new or restored went.
+  added: List<Placement> = [],
+  // Where each event that's gone used to be.
+  withdrawn: List<Placement> = [],
+  // The ids of the events that now have another time, sequence, kind or attributes.
+  corrected: List<Text> = [],
+  // The events that are placed differently, whether they were corrected or not.
+  regrouped: List<Change> = [],
+  // The ids of episodes, as in a Report. Withdrawing an episode's first event also dissolves it.
+  created: List<Text> = [],
+  altered: List<Text> = [],
+  dissolved: List<Text> = [],
+}
+
+pub data EpisodeChanges {
+  created: List<Text> = [],
+  altered: List<Text> = [],
+  dissolved: List<Text> = [],
+}
+
 // All that the events from some position on have decided.
 pub type Tail { placements: List<Placement>, episodes: Map<Text, Episode> }
 
@@ -47,16 +70,11 @@ pub fn compare(before: Tail, after: Tail) -> Report {
   claim result.placement == after.placements[0]
   claim result.has_changes_between(before.placements, after.placements)
   claim every id: Text {
-    result.accounts_for_part(id, before.episodes.get(id), after.episodes.get(id))
+    result.episodes().accounts_for_part(id, before.episodes.get(id), after.episodes.get(id))
   }
 
-  var report = Report {
-    placement: after.placements[0],
-    regrouped: [],
-    created: [],
-    altered: [],
-    dissolved: [],
-  }
+  EpisodeChanges { created, altered, dissolved } = compare_episodes(before, after)
+  var report = Report { placement: after.placements[0], regrouped: [], created, altered, dissolved }
 
   for n, was in before.placements {
     invariant report.has_changes_between(before.placements[..n], after.placements[..n + 1])
@@ -65,38 +83,72 @@ pub fn compare(before: Tail, after: Tail) -> Report {
     if was != now { report.regrouped.push(Change { before: was, after: now }) }
   }
 
+  report
+}
+
+// Both tails start at one position, before which the batch changed nothing.
+pub fn compare_batch(before: Tail, after: Tail, corrected: Set<Text>) -> BatchReport {
+  (was, now) = (before.by_event(), after.by_event())
+  EpisodeChanges { created, altered, dissolved } = compare_episodes(before, after)
+  BatchReport {
+    added: after.placements.filter(placement => not was.has(placement.event)),
+    withdrawn: before.placements.filter(placement => not now.has(placement.event)),
+    corrected: after.placements.map(placement => placement.event).filter(id => corrected.has(id)),
+    regrouped: after.placements.filter_map(
+      placement => change_from(was.get(placement.event), placement)
+    ),
+    created,
+    altered,
+    dissolved,
+  }
+}
+
+fn Tail.by_event(self) -> Map<Text, Placement> {
+  Map.of(@placements, placement => (placement.event, placement))
+}
+
+fn change_from(was: Placement?, after: Placement) -> Change? {
+  if was is some(before) and before != after { Change { before, after } } else { none }
+}
+
+fn compare_episodes(before: Tail, after: Tail) -> EpisodeChanges {
+  claim every id: Text {
+    result.accounts_for_part(id, before.episodes.get(id), after.episodes.get(id))
+  }
+
+  var changes = EpisodeChanges {}
   for id, now in after.episodes {
     invariant every other: Text {
       if after.episodes.has(other) and not _rest.has(other) {
-        report.accounts_for_part(other, before.episodes.get(other), after.episodes.get(other))
+        changes.accounts_for_part(other, before.episodes.get(other), after.episodes.get(other))
       } else {
-        report.accounts_for_part(other, none, none)
+        changes.accounts_for_part(other, none, none)
       }
     }
 
     if before.episodes.get(id) is some(was) {
-      if was != now { report.altered.push(id) }
+      if was != now { changes.altered.push(id) }
     } else if begins_in_tail(now) {
-      report.created.push(id)
+      changes.created.push(id)
     } else {
-      report.altered.push(id)
+      changes.altered.push(id)
     }
   }
 
   for id, was in before.episodes {
     invariant every other: Text {
       if after.episodes.has(other) or not _rest.has(other) {
-        report.accounts_for_part(other, before.episodes.get(other), after.episodes.get(other))
+        changes.accounts_for_part(other, before.episodes.get(other), after.episodes.get(other))
       } else {
-        report.accounts_for_part(other, none, none)
+        changes.accounts_for_part(other, none, none)
       }
     }
 
     if after.episodes.has(id) { continue }
-    if begins_in_tail(was) { report.dissolved.push(id) } else { report.altered.push(id) }
+    if begins_in_tail(was) { changes.dissolved.push(id) } else { changes.altered.push(id) }
   }
 
-  report
+  changes
 }
 
 // A tail's episode lists only the tail's events. One that began earlier is there both before and

@@ -6,7 +6,7 @@ import ./repairs { chain, claims, day, pump, repeat_rule }
 
 test "a withdrawn event is in no episode, count, event lookup or explanation" {
   var history = chain()
-  history.apply([:withdrawal("r2", 1)])
+  _ = history.apply([:withdrawal("r2", 1)])
   expect history.size() == 2 and history.episodes().map(each => each.events) == [["r1"], ["r3"]]
   expect history.event("r2") is none and history.episode("r2") is none
   expect history.placement("r2") is none and history.explain("r2") is none
@@ -16,7 +16,7 @@ test "a withdrawn event is in no episode, count, event lookup or explanation" {
 
 test "adding singly ignores a stale event, and never corrects or restores" {
   var history = chain()
-  history.apply([:withdrawal("r2", 1), :event(pump("r3", 51, 1))])
+  _ = history.apply([:withdrawal("r2", 1), :event(pump("r3", 51, 1))])
   before = copy history
 
   for event in [pump("r2", 25), pump("r3", 50), pump("r3", 7), pump("r3", 51, 1)] {
@@ -51,7 +51,7 @@ test "loading names the lowest id that's in conflict, and not the earliest" {
 
 test "the records are listed by id, as bytes" {
   var history = claims([], [pump("r9", 0), pump("é", 1), pump("R", 2)])
-  history.apply([:withdrawal("r10", 0), :withdrawal("", 4)])
+  _ = history.apply([:withdrawal("r10", 0), :withdrawal("", 4)])
   expect history.records().map(record => copy record.id()) == ["", "R", "r10", "r9", "é"]
 }
 
@@ -61,9 +61,9 @@ Saved is Json
 
 test "a history is restored from its records, by way of JSON" {
   var history = chain(), restored = claims([repeat_rule()], [])
-  history.apply([:withdrawal("r2", 1), :event(pump("r3", 20, 2))])
+  _ = history.apply([:withdrawal("r2", 1), :event(pump("r3", 20, 2))])
   text = json.encode(Saved { records: history.records() })
-  restored.apply(json.decode<Saved>(text).records)
+  _ = restored.apply(json.decode<Saved>(text).records)
   expect restored.records() == history.records() and restored.episodes() == history.episodes()
 }
 

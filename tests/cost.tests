@@ -1,7 +1,7 @@
 // A call's cost goes by the episodes that are in play, and not by the history's length. Each of
 // these tests would run far past a test's limit if a call cost as much as the events before it.
-import episodes { Event, History, Rule, Rules }
-import ./repairs { claims, repair, repeat_rule }
+import episodes { BatchReport, Event, History, Record, Rule, Rules }
+import ./repairs { claims, pump, repair, repeat_rule }
 import ./worlds { World }
 
 const month = 24h * 30
@@ -45,6 +45,40 @@ test "an event that resembles no earlier one is explained without searching them
   for event in events { expect history.explain(event.id)?.checks.size == 1 }
 }
 
+test "a backlog is taken newest first, and then its newest event is corrected again and again" {
+  var history = claims([repeat_rule()], [])
+  events = List.filled_by(100_000, n => pump("r{n}", n * 31))
+  ids = events.map(event => event.id)
+  report = history.apply(events.reversed().map(event => Record.event(event)))
+  expect report.added.map(placement => placement.event) == ids
+  expect report == BatchReport { added: history.placements(), created: ids }
+
+  var newest = events[events.size - 1]
+  for revision in 1..=10_000 {
+    newest.revision = revision
+    newest.attributes["cost"] = "{revision}"
+    expect history.apply([:event(newest)]) == BatchReport { corrected: [newest.id] }
+  }
+}
+
+test "a long episode takes small batches, even if they resend its oldest events" {
+  first = Event { ..alarm(0), revision: 1 }
+  var history = History.of(alarm_rules(), [first, alarm(1)])
+  for n in 2..100_000 by 2 {
+    report = history.apply([
+      :event(alarm(n + 1)),
+      :event(alarm(n)),
+      :withdrawal("a{n - 1}", 1),
+      :withdrawal("never sent {n}", 0),
+      :withdrawal("a1", n),
+      :event(first),
+      :event(alarm(0)),
+    ])
+
+    expect report.added.size == 2 and report.withdrawn.size == 1 and report.altered == ["a0"]
+  }
+}
+
 fn long_world() -> World { World.long(seed: each(0..4), size: 100_000) }
 
 test "with any table, an event that's a little late costs no more as the history grows" {
@@ -52,6 +86,16 @@ test "with any table, an event that's a little late costs no more as the history
   var history = History.new(world.rules())
   for pair in world.events.chunks(2) {
     for event in pair.reversed() { expect history.add(event) is not none }
+  }
+}
+
+test "with any table, a batch of recent records costs no more as the history grows" {
+  world = long_world()
+  var history = History.new(world.rules())
+  for recent in world.events.chunks(5) {
+    expect history.apply(recent.reversed().map(event => Record.event(event))).added.size == 5
+    fixed = Event { ..recent[1], kind: "fixed", revision: 1 }
+    expect history.apply([:withdrawal(recent[2].id, 1), :event(fixed)]).corrected == [fixed.id]
   }
 }
 

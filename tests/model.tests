@@ -1,7 +1,7 @@
 // A slow, plain version of the package, written from the README's words. It shares only the
 // package's data types. It keeps every episode whole, lists every rule and episode that fit an
 // event, and picks the best of them.
-import episodes { Anchor, Condition, Episode, Event, Field, Outcome, Placement, Rule }
+import episodes { Anchor, Condition, Episode, Event, Field, Outcome, Placement, Record, Rule }
 
 pub data Grouped {
   episodes: List<Episode>,
@@ -15,6 +15,33 @@ pub data Grouped {
 pub data Listed { rule: Text, episode: Text, is_in_play: Bool }
 
 data Group { episode: Episode, members: List<Event>, joined_by: List<Text>, touched: Int }
+
+// The different records that have their id's highest revision, by id. An id that's here twice is in
+// conflict.
+pub fn highest(sent: [Record]) -> List<Record> {
+  var found = List<Record>()
+  for record in sent {
+    if sent.all(other => other.id() != record.id() or other.revision() <= record.revision()) {
+      found.push_unique(record)
+    }
+  }
+
+  found.sorted_by(record => copy record.id().bytes)
+}
+
+pub fn conflict(sent: [Record]) -> Text? {
+  ids = highest(sent).map(record => copy record.id())
+  ids.first_where(id => ids.count(other => other == id) > 1)
+}
+
+// The events that stand, as if they had been sent with no revisions.
+pub fn standing_events(sent: [Record]) -> List<Event> {
+  events_in(highest(sent)).map(event => Event { ..event, revision: 0 })
+}
+
+pub fn events_in(records: [Record]) -> List<Event> {
+  records.filter_map(record => if record is :event(event) { some(event) } else { none })
+}
 
 pub fn group(rules: [Rule], default_window: Duration, events: [Event]) -> Grouped {
   var groups = List<Group>(), placements = List<Placement>(), fitted = List<List<(Text, Text?)>>()

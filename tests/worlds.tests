@@ -1,6 +1,6 @@
 // Random tables and histories. They draw on few values, so that rules often apply, several episodes
 // compete, and events land on the same instant and on the very ends of windows.
-import episodes { Action, Anchor, Condition, Event, Field, Rule, Rules }
+import episodes { Action, Anchor, Condition, Event, Field, Record, Rule, Rules }
 import random { Rng }
 import ./model
 
@@ -63,6 +63,35 @@ pub fn World.rules(self) -> Rules { Rules.new(@list, @default_window) }
 // What the model makes of the first few events to arrive.
 pub fn World.expected(self, arrived: Size) -> model.Grouped {
   model.group(@list, @default_window, @events[..arrived])
+}
+
+// A feed of batches about the world's events. Their revisions drift upward, so that some records
+// are stale, some are repeats and some clash.
+pub fn World.feed(self, seed: Int) -> List<List<Record>> {
+  var rng = random.new(seed), batches = List<List<Record>>()
+  for round in 0..12 {
+    var batch = List<Record>()
+    for _ in 0..rng.below(@events.size + 1) {
+      event = Event { ..pick(edit rng, @events), revision: round + rng.below(8) }
+      batch.push(some_record(edit rng, event, pick(edit rng, @events)))
+    }
+
+    batches.push(batch)
+  }
+
+  batches
+}
+
+// The event, its withdrawal, or a correction that takes something from the other event.
+fn some_record(edit rng: Rng, event: Event, other: Event) -> Record {
+  match rng.below(10) {
+    0 | 1 => :withdrawal(event.id, event.revision)
+    2 | 3 => :event(Event { ..event, at: other.at })
+    4 => :event(Event { ..event, sequence: other.sequence })
+    5 => :event(Event { ..event, kind: other.kind })
+    6 => :event(Event { ..event, attributes: other.attributes })
+    else => :event(event)
+  }
 }
 
 fn pick<T: Copy>(edit rng: Rng, choices: [T]) -> T { choices[rng.below(choices.size)] }

@@ -8,7 +8,7 @@ import ./core/conditions
 import ./core/events
 import ./core/explanations
 import ./core/grouping
-import ./core/records { is_stale, settle }
+import ./core/records { is_stale, settle, stands }
 import ./core/reports { Tail }
 import ./core/rules
 import ./core/timeline
@@ -72,8 +72,16 @@ pub type History {
 // A late event shifts the positions of others, so an event is found by its place in the order.
 type Stamp = placed(at: Moment, sequence: Int) | withdrawn(Revision)
 
+fn Stamp.of(record: Record) -> Stamp {
+  match record {
+    :event(event) => :placed(event.at, event.sequence)
+    :withdrawal(_, revision) => :withdrawn(revision)
+  }
+}
+
 pub fn History.new(take table: Rules) -> History {
   claim identical(result.timeline.rules, old table) and result.size() == 0
+  claim every id: Text { result.record_named(id) is none }
 
   History { timeline: Timeline.new(table), stamps: Map() }
 }
@@ -101,6 +109,14 @@ pub fn History.of(take table: Rules, take all: List<Event>) -> History fails Con
 
   var history = History.new(table), batch = List<Record>()
   for event in take all { batch.push(:event(event)) }
+  prove batch.size == old all.size
+    and every i in 0..batch.size { identical(batch[i], :event((old all)[i])) }
+  prove every i, a in old all {
+    batch[i].is_disputed(none, batch)
+      == (not is_stale(a, old all)
+        and any b in old all { a.id == b.id and a.revision == b.revision and a != b })
+  }
+
   history.revise(0, settle(Map(), batch))
   history
 }
@@ -176,12 +192,25 @@ pub fn History.event(self, id: Str) -> read Event? {
 
 // The record that stands for an id, or none if it has never had one.
 pub fn History.record(self, id: Str) -> Record? {
+  claim never panics
+  claim identical(result, @record_named(id))
+
   if @stamps.get(id) is some(:withdrawn(revision)) { return :withdrawal(id, revision) }
   :event(try @event(id))
 }
 
 // All the standing records, by id. Applying them to an empty history restores this one.
 pub fn History.records(self) -> List<Record> {
+  claim never panics
+  claim every record in result { identical(@record_named(record.id()), record) }
+  claim every id: Text {
+    @record_named(id) is none or any record in result { record.id() == id }
+  }
+
+  claim every j in 0..result.size {
+    every i in 0..j { result[i].id() < result[j].id() }
+  }
+
   @stamps.keys().sorted().map(id => @record(id) else panic("an id with a stamp has a record"))
 }
 

@@ -184,8 +184,44 @@ pub fn Timeline.successor(self, position: Size) -> Size? {
 
 // Places events, given in any order, that come after all the others.
 pub fn Timeline.push_all(edit self, take events: List<Event>) {
+  proved require every entry in @entries {
+    every event in events { entry.event.is_before(event) }
+  }
+
+  proved require every j in 0..events.size {
+    every i in 0..j { events[i].id != events[j].id }
+  }
+
+  spec start = old @entries.size
+
+  claim identical(@rules, old @rules) and @entries.size == start + old events.size
+  claim identical(@entries[..start], old @entries)
+  claim every event in old events {
+    any entry in @entries { identical(entry.event, event) }
+  }
+
+  claim every i in start..@entries.size {
+    any event in old events { identical(@entries[i].event, event) }
+  }
+
   events.sort_with((a, b) => a.is_before(b))
-  for event in take events { @push(event) }
+  spec sorted = events
+  prove every j in 0..sorted.size {
+    every i in 0..j { sorted[i].id != sorted[j].id }
+  }
+
+  prove every j in 0..sorted.size {
+    every i in 0..j { sorted[i].is_before(sorted[j]) }
+  }
+
+  for done, event in take events {
+    invariant identical(@rules, old @rules) and @entries.size == start + done
+    invariant identical(@entries[..start], old @entries)
+    invariant every i in 0..done { identical(@entries[start + i].event, sorted[i]) }
+    invariant every i in start..start + done { identical(@entries[i].event, sorted[i - start]) }
+
+    @push(event)
+  }
 }
 
 // Places an event that comes after all the others.

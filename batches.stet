@@ -21,14 +21,56 @@ pub fn History.apply(edit self, take batch: List<Record>) -> BatchReport fails C
     }
   }
 
+  claim if succeeds { result.has_events_between(old @timeline, @timeline) }
+  claim if succeeds {
+    every id: Text {
+      result.episodes().accounts_for(
+        id,
+        grouping.episode_named(old @timeline, id),
+        grouping.episode_named(@timeline, id),
+      )
+    }
+  }
+
   known = @records_for(batch)
   newer = settle(known, batch)
   corrected = @corrected_by(newer)
   start = @first_affected(newer)
 
   before = Tail(@timeline, start)
+  spec applied = newer
   @revise(start, newer)
-  reports.compare_batch(before, Tail(@timeline, start), corrected)
+  after = Tail(@timeline, start)
+  report = reports.compare_batch(before, after, corrected)
+
+  prove (old @timeline).has_distinct_ids()
+  prove @timeline.has_distinct_ids()
+  prove every id: Text {
+    corrected.has(id) == reports.is_corrected(old @timeline, @timeline, id)
+  } by {
+    prove identical(@record_named(id), applied.get(id) else (old self).record_named(id))
+  }
+
+  proof reports.only_the_tails_differ(
+    old @timeline,
+    @timeline,
+    start,
+    before,
+    after,
+    corrected,
+    report,
+  )
+  prove every id: Text {
+    report.episodes().accounts_for(
+      id,
+      grouping.episode_named(old @timeline, id),
+      grouping.episode_named(@timeline, id),
+    )
+  } by {
+    reports.only_the_tail_alters(old @timeline, @timeline, start, report.episodes(), id)
+  }
+
+  report
 }
 
 // The records that now stand for a batch's ids.
@@ -53,6 +95,13 @@ fn History.records_for(self, batch: [Record]) -> Map<Text, Record> {
 
 // The ids of the events that these records change in more than their revision.
 fn History.corrected_by(self, newer: Map<Text, Record>) -> Set<Text> {
+  claim every id: Text {
+    result.has(id)
+      == (newer.get(id) is some(:event(now))
+        and reports.event_named(@timeline, id) is some(was)
+        and not was.says_the_same_as(now))
+  }
+
   var ids = Set<Text>()
   for id, record in newer {
     if record is :event(now) and @event(id) is some(was) and not was.says_the_same_as(now) {

@@ -35,14 +35,18 @@ pub spec fn comes_first(line: Timeline, a: Text, b: Text) -> Bool {
   }
 }
 
-// The timelines have the same entries before `start`, where `after` has one more event.
-pub spec fn differ_from(before: Timeline, after: Timeline, start: Int) -> Bool {
-  0 <= start <= before.entries.size
-    and after.entries.size == before.entries.size + 1
+pub spec fn agree_before(before: Timeline, after: Timeline, start: Int) -> Bool {
+  0 <= start <= min(before.entries.size, after.entries.size)
     and identical(before.rules, after.rules)
     and before.has_distinct_ids()
     and after.has_distinct_ids()
     and identical(before.entries[..start], after.entries[..start])
+}
+
+// The timelines have the same entries before `start`, where `after` has one more event.
+pub spec fn differ_from(before: Timeline, after: Timeline, start: Int) -> Bool {
+  agree_before(before, after, start)
+    and after.entries.size == before.entries.size + 1
     and every i in start..before.entries.size {
       before.entries[i].event.id == after.entries[i + 1].event.id
     }
@@ -113,7 +117,7 @@ pub proof fn only_the_tail_alters(
   changes: EpisodeChanges,
   id: Text,
 ) {
-  require differ_from(before, after, start)
+  require agree_before(before, after, start)
   require changes.accounts_for_part(id, part_named(before, start, id), part_named(after, start, id))
   claim changes.accounts_for(id, episode_named(before, id), episode_named(after, id))
 

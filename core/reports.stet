@@ -1,6 +1,7 @@
 // What an event or a batch changed, found by comparing the end of the timeline before and after.
-part differences
+part batch_differences, differences
 
+import ./events { Event }
 import ./grouping {
   Episode, Placement, episode_named, episode_within, is_touched, placement_at, placement_named,
 }
@@ -88,9 +89,17 @@ pub fn compare(before: Tail, after: Tail) -> Report {
 
 // Both tails start at one position, before which the batch changed nothing.
 pub fn compare_batch(before: Tail, after: Tail, corrected: Set<Text>) -> BatchReport {
+  claim if before.has_distinct_events() and after.has_distinct_events() {
+    compares_tails(result, before, after, corrected)
+  }
+
+  claim every id: Text {
+    result.episodes().accounts_for_part(id, before.episodes.get(id), after.episodes.get(id))
+  }
+
   (was, now) = (before.by_event(), after.by_event())
   EpisodeChanges { created, altered, dissolved } = compare_episodes(before, after)
-  BatchReport {
+  report = BatchReport {
     added: after.placements.filter(placement => not was.has(placement.event)),
     withdrawn: before.placements.filter(placement => not now.has(placement.event)),
     corrected: after.placements.map(placement => placement.event).filter(id => corrected.has(id)),
@@ -101,9 +110,30 @@ pub fn compare_batch(before: Tail, after: Tail, corrected: Set<Text>) -> BatchRe
     altered,
     dissolved,
   }
+
+  prove every j in 0..after.placements.size {
+    every i in 0..j {
+      after.comes_first(after.placements[i].event, after.placements[j].event)
+    }
+  }
+
+  prove every j in 0..before.placements.size {
+    every i in 0..j {
+      before.comes_first(before.placements[i].event, before.placements[j].event)
+    }
+  }
+
+  prove after.has_in_order(report.added.map(placement => placement.event))
+  prove before.has_in_order(report.withdrawn.map(placement => placement.event))
+  prove after.has_in_order(report.corrected)
+  prove after.has_in_order(report.regrouped.map(change => change.after.event))
+  report
 }
 
 fn Tail.by_event(self) -> Map<Text, Placement> {
+  claim every id: Text { result.has(id) == @has_event(id) }
+  claim every id, placement in result { placement.event == id and @placements.has(placement) }
+
   Map.of(@placements, placement => (placement.event, placement))
 }
 

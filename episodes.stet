@@ -102,6 +102,10 @@ pub fn History.of(take table: Rules, take all: List<Event>) -> History fails Con
     }
   }
 
+  claim if succeeds {
+    every id: Text { result.record_named(id) is not some(:withdrawal(_, _)) }
+  }
+
   claim fails == any a in old all {
     not is_stale(a, old all)
       and any b in old all { a.id == b.id and a.revision == b.revision and a != b }
@@ -140,6 +144,9 @@ pub fn History.add(edit self, take event: Event) -> Report? fails Conflict {
   }
 
   claim identical(@timeline.rules, old @timeline.rules)
+  claim every id: Text {
+    id == old event.id or identical(@record_named(id), (old self).record_named(id))
+  }
 
   claim if succeeds and result is some(report) {
     report.placement == grouping.placement_named(@timeline, old event.id)

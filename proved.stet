@@ -1,6 +1,7 @@
 // Laws that take several calls to state. This file is only here for its proofs.
+import ./core/records { is_stale, stands }
 import ./core/timeline { Entry, Timeline }
-import ./episodes { Change, Event, History, Rules }
+import ./episodes { Change, Event, History, Record, Rules }
 
 // Adding an event late gives the same grouping as starting again with the whole history.
 pub fn late_equals_punctual(rules: Rules, events: List<Event>, late: Event) -> Bool {
@@ -12,8 +13,14 @@ pub fn late_equals_punctual(rules: Rules, events: List<Event>, late: Event) -> B
   claim succeeds and result
 
   var history = History.of(rules, events)
+  prove every event in events { not is_stale(event, events) }
+  prove every event in events { history.holds(event) }
+  prove history.record_named(late.id) is none
+
   _ = history.add(late)
   whole = History.of(rules, events + [late])
+  prove every event in events + [late] { not is_stale(event, events + [late]) }
+  prove every event in events + [late] { whole.holds(event) }
 
   proof arrival_is_ignored(history, whole)
   history.episodes() == whole.episodes() and history.placements() == whole.placements()
@@ -59,6 +66,103 @@ pub fn reports_keep_bills_right(given: History, event: Event, id: Text) -> Bool 
   refunds = report.dissolved.count(each => each == id)
   Int(was is not none) + bills - refunds == Int(now is not none)
     and (bills > 0 or refunds > 0 or report.altered.has(id)) == (was != now)
+}
+
+// Two batches leave the same records standing as one that has all of theirs, in any order and with
+// any repeats.
+pub fn batching_is_ignored(
+  given: History,
+  first: List<Record>,
+  second: List<Record>,
+  mixed: List<Record>,
+  id: Text,
+) -> Bool {
+  proved require every a in first {
+    any b in mixed { identical(a, b) }
+  }
+
+  proved require every a in second {
+    any b in mixed { identical(a, b) }
+  }
+
+  proved require every b in mixed {
+    (any a in first { identical(a, b) }) or any a in second { identical(a, b) }
+  }
+
+  claim if succeeds { result }
+
+  var split = given, whole = given
+  _ = split.apply(first)
+  spec halfway = split.record_named(id)
+  _ = split.apply(second)
+  _ = whole.apply(mixed)
+
+  prove stands(id, halfway, given.record_named(id), first)
+  prove stands(id, split.record_named(id), halfway, second)
+  prove stands(id, whole.record_named(id), given.record_named(id), mixed)
+  split.record(id) == whole.record(id)
+}
+
+// After any batch, a history is grouped as if only its standing events had ever been sent.
+pub fn only_standing_events_count(given: History, batch: List<Record>) -> ProofOnly<Bool> {
+  claim if succeeds { result }
+
+  var history = given
+  _ = history.apply(batch)
+  var standing = List<Event>()
+  saved = history.records()
+  for done, record in saved {
+    invariant every event in standing { identical(history.record_named(event.id), :event(event)) }
+    invariant every i in 0..done {
+      if saved[i] is :event(kept) {
+        any event in standing { identical(event, kept) }
+      }
+    }
+
+    if record is :event(event) { standing.push(event) }
+  }
+
+  plain = History.of(given.timeline.rules, copy standing)
+  prove every entry in history.timeline.entries {
+    any event in standing { identical(event, entry.event) }
+  } by {
+    prove identical(history.record_named(entry.event.id), :event(entry.event))
+  }
+
+  prove every event in standing { plain.holds(event) }
+  proof arrival_is_ignored(history, plain)
+  proof_only(identical(history.timeline, plain.timeline))
+}
+
+// A history's records are never refused by an empty one, and give it the same records and timeline.
+pub fn records_restore_a_history(history: History) -> ProofOnly<Bool> {
+  claim succeeds and result
+
+  var restored = History.new(history.timeline.rules)
+  saved = history.records()
+  _ = restored.apply(copy saved)
+
+  prove every id: Text {
+    identical(restored.record_named(id), history.record_named(id))
+  } by {
+    prove stands(id, restored.record_named(id), none, saved)
+  }
+
+  proof holds_what_stands(history)
+  proof holds_what_stands(restored)
+  proof arrival_is_ignored(history, restored)
+  proof_only(
+    identical(restored.timeline, history.timeline) and every id: Text {
+      identical(restored.record_named(id), history.record_named(id))
+    }
+  )
+}
+
+// The events that a history groups, counts and explains are just those that stand.
+pub proof fn holds_what_stands(history: History) {
+  claim every event: Event {
+    history.holds(event) == identical(history.record_named(event.id), :event(event))
+  }
 }
 
 // Two histories with the same rules and events have the same timeline, whatever calls made them.

@@ -1,5 +1,5 @@
 // Times the package on long histories of one subject.
-import episodes { Event, History, Rule, Rules }
+import episodes { Event, History, Record, Rule, Rules }
 
 fn claim_rules(window: Duration) -> Rules {
   when: List<episodes.Condition> = [:same(:new("part"), :first("part"))]
@@ -51,6 +51,22 @@ fn main() {
       edit history,
       events.chunks(10).map(chunk => chunk.reversed()).flat_map(chunk => chunk),
     )
+  })
+
+  history = History.new(rules)
+  timed("added by one batch of them all, newest first", () => {
+    history.apply(events.reversed().map(event => Record.event(event))).added.size
+  })
+
+  timed("corrected by 100,000 batches, each of the newest event", () => {
+    var newest = events[events.size - 1], corrected = 0
+    for revision in 1..=100_000 {
+      newest.revision = revision
+      newest.attributes["cost"] = "{revision}"
+      corrected += history.apply([:event(newest)]).corrected.size
+    }
+
+    corrected
   })
 
   timed("episodes of 100,000 events, with 1,000 parts open", () => {

@@ -1,9 +1,13 @@
 # Notes
 
-## Open question
-- When several ids are in conflict, which should `History.of` name? It used to name the first that it
-  met in time order. Loading is now to give what a batch gives, which is the lowest id, but old programs
-  are also to keep their answers. It names the lowest. It refuses the same unrevised lists as before.
+## Open questions
+- When several ids are in conflict, which should `History.of` name? Loading is to give what a batch gives,
+  which is the lowest id. But old programs are to keep their answers, and got the first conflict in time
+  order. It names the lowest.
+- Is it acceptable that `revision` is a field of `Event`? That's how `add` and `History.of` see it. But an
+  old pattern that lists every field needs `..`, and a whole event prints and encodes with one more field.
+- Should 100,000 records take seconds even if tens of thousands of one subject's episodes are open at
+  once? Each event is compared with all that are in play, so that takes up to two minutes.
 
 ## What must always hold
 1. Every standing event belongs to exactly one episode. A withdrawn or stale one is in no episode, count,

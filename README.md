@@ -1,7 +1,7 @@
 # episodes
 Decides from a rule table whether each event continues, reopens, replaces or starts an episode: which
 rides are one journey, or which repairs are one claim. It explains each placement, and reports what a
-late event regroups. It reads no clock and no files.
+late event, a correction or a withdrawal regroups. It reads no clock and no files.
 
 Add it with `stet add DIR local/episodes`, where DIR is this folder.
 
@@ -28,6 +28,13 @@ fn main() {
     Console.print("{report.placement}")
     for change in report.regrouped { Console.print("  so now {change.after}") }
   }
+
+  // The dealer corrects the date of r3, and withdraws r2.
+  fixed = Event { ..repair("r3", 45, "pump"), revision: 1 }
+  changes = history.apply([:event(fixed), :withdrawal("r2", revision: 1)])
+  for id in changes.corrected { Console.print("{id} is corrected") }
+  for placement in changes.withdrawn { Console.print("{placement.event} is withdrawn") }
+  for change in changes.regrouped { Console.print("  so now {change.after}") }
 }
 ```
 ```text
@@ -35,9 +42,14 @@ r1 starts an episode, since no rule applies
 r3 starts an episode, since no rule applies
 r2 continues r1, by "repeat repair"
   so now r3 continues r1, by "repeat repair"
+r3 is corrected
+r2 is withdrawn
+  so now r3 starts an episode, since no rule applies
 ```
-A History is one subject's, so keep one for each card or machine, as demo/main.stet does. To save a
-history, save its events, and give them to `History.of` later.
+A History is one subject's, so keep one for each card or machine, as demo/main.stet does.
+
+To save a history, save `history.records()`. To restore it, `apply` that list to a `History.new` with
+the same table. Its events alone aren't enough, since a resend could then bring back a withdrawn one.
 
 ## Rules
 Events are taken in order of time, then `sequence`, then id. Each goes by the first rule that fits.
@@ -80,19 +92,50 @@ A limit binds only its own rule, so a later rule may still take the episode.
 ## Calls
 | Call | What it does |
 |-|-|
-| `History.new(rules)`, `History.of(rules, events)` | Makes an empty history, or groups events given in any order |
+| `History.new(rules)`, `History.of(rules, events)` | Makes an empty history, or groups events given in any order, as a batch of them would |
 | `add(event)` | Adds an event, however late. Returns its placement, the earlier placements that changed, and the ids of the episodes that were created, altered and dissolved |
+| `apply(records)` | Applies a batch of events, corrections and withdrawals, all or nothing, and returns one report |
 | `explain(id)` | Says which rules and episodes were tried, why each didn't fit, and what else would have. It's data, and prints as English |
 | `placement(id)`, `placements()` | An event's episode, outcome and rule |
 | `episode(id)`, `episodes()` | An episode's events, window and ending |
 | `open_at(time)` | The ids of the episodes that are open then |
-| `event(id)`, `size()` | An event that was added, and how many there are |
+| `event(id)`, `size()` | A standing event, and how many there are |
+| `record(id)`, `records()` | An id's standing record, and all of them, withdrawals included, by id as bytes |
 
-An exact repeat of an event counts once. A different event with the same id fails with `Conflict`.
+`add` returns none for an exact repeat or a stale event. It never corrects or restores, so any other
+event whose id has a record fails with `Conflict`.
 
 Placements, explanations and failures print your ids, kinds, names and values escaped as inside a JSON
 string, so a line break is `\n` and a quote is `\"`. An explanation prints one line for the placement,
 one for each check, and a closing line if `omits_episodes` is true. The data has your text unchanged.
+
+## Records and batches
+A `Record` is `:event(event)` or `:withdrawal(id, revision)`. Each has an `id()` and a `revision()`, a
+whole number from 0 up. An event's `revision` is 0 unless you set it. For each id, the record with the
+highest revision *stands*, whenever it arrived. A lower one is *stale* and is ignored, and an exact
+repeat counts once. Revisions play no part in the order of events or in any rule.
+
+A correction is a whole event with a higher revision, such as one more than that of `record(id)`. While
+a withdrawal stands, its event is in no episode, count, event lookup or explanation. The withdrawal is
+remembered even if the event hasn't arrived, and only an event with a higher revision restores it.
+
+`apply` takes records in any order. If two different ones share an id's highest revision, counting the
+history and the batch together, it fails with a `Conflict` that names the lowest such id. Otherwise its
+`BatchReport` compares the history before the batch with the history after it:
+
+| List | Has |
+|-|-|
+| `added` | The placement of each event that's new or restored |
+| `withdrawn` | The former placement of each event that's gone |
+| `corrected` | The id of each event that now has another time, sequence, kind or attributes |
+| `regrouped` | Both placements of each event that's now placed differently, corrected or not |
+| `created`, `altered`, `dissolved` | The ids of episodes. Withdrawing an episode's first event dissolves it |
+
+The lists of events are in time order, `withdrawn` as the history was and the others as it is now. A
+batch that changes only revisions gives an empty report.
+
+In a program that was written before revisions, a pattern that lists every field of an `Event` now needs
+`..`, and a whole `Event` prints and encodes with its `revision`. Saved events read back with revision 0.
 
 ## Near misses
 When an explanation tries a rule on episodes, it takes those that are in play (see Cost), and also the
@@ -107,8 +150,11 @@ the chosen one list only what would have fitted.
 
 ## Cost
 An event is compared with the episodes that are *in play*: those that are open, or closed recently
-enough for some rule. A late one also replays the events after it, so load a backlog with
-`History.of`. Explaining an event, or asking what was open, costs about what adding an event did
+enough for some rule. A late one also replays the events after it, so take a backlog with `apply` or
+`History.of`. A batch replays once, from the earliest event that it adds, withdraws or revises, even if
+only the revision is new. Stale records and repeats replay nothing.
+
+Explaining an event, or asking what was open, costs about what adding an event did
 at that point in the history, however many events a window spans. Explaining also looks at up to 100
 earlier events for each rule's near miss.
 
@@ -116,6 +162,10 @@ In bench/main.stet, with about ten episodes in play, adding an event in order ta
 a million events take about a second to group or replay. With a thousand open at once, an event takes
 about 16 µs. If episodes never close, or any rule has a very long `closed_within`, they all stay in
 play, and each event costs more than the last.
+
+A batch of 100,000 records in any order takes about 0.1 s with a few episodes in play, and correcting
+the newest event takes about 2 µs. With a thousand in play they take 2 s and 30 µs. A batch that leaves
+100,000 episodes open at once takes about two minutes.
 
 ## What's proved
 These hold for any table and any events.
@@ -133,8 +183,20 @@ These hold for any table and any events.
   been replaced. That goes by the events that the episode really has.
 - Adding a late event gives the same episodes and placements as `History.of` with the whole history.
   In fact, any two histories with the same rules and events are grouped alike (proved.stet).
-- `add` keeps every event and adds just the new one. It fails exactly when a different event has that
-  id, and neither that nor a repeat changes anything.
+- `add` keeps every event and adds just the new one. It fails exactly when the id has a record and the
+  event is neither stale nor a repeat. If the id has a record, nothing changes.
+
+**Records and batches**
+- After a batch, each id's record is the one that it had or one from the batch, and all the others are
+  stale or repeats of it. A history has just the events that stand.
+- A batch fails exactly when different records share an id's highest revision. It then names the lowest
+  such id, and changes nothing. `History.of` keeps and refuses events by the same rule.
+- Unless one is refused, two batches leave the same records as one that has all of theirs, in any order.
+  A history is grouped and explained as `History.of` its standing events would be (proved.stet).
+- `record` gives the standing record, and `records()` lists each once, by id. An empty history with the
+  same table accepts that list, and then has the same records, grouping and explanations (proved.stet).
+- Each list in a batch's report has just what the table above says, once each. The lists of events are
+  in time order.
 
 **What the calls return**
 - `placement`, `placements` and a report give the episode, outcome and rule name that were chosen.
@@ -151,20 +213,22 @@ These hold for any table and any events.
   an earlier event's episode is no longer in play.
 - It names the near miss of each rule that it tries on episodes, up to and including the chosen one,
   within the limit of 100 events. It lists no other episode that's out of play, and none twice for a rule.
-- `Rules.new`, `History.of`, `add` and the lookups never panic, unless memory runs out.
+- `Rules.new`, `History.of`, `add`, `apply` and the lookups never panic, unless memory runs out.
 
 **Where the proofs stop**
 
 The claims state these rules in terms of their own, which are in core/conditions.stet, terms.stet,
-listing.stet, differences.stet and reasons.stet. That those say what this page says is only tested,
-mostly against a separate plain model on thousands of random tables and histories.
+listing.stet, differences.stet, batch_differences.stet, records.stet and reasons.stet. That those say
+what this page says is only tested, mostly against a separate plain model on thousands of random tables
+and histories.
 
 These are only tested too:
 - the English that placements, explanations and failures print as, with its escapes and its lines
-- which reason a refused table is given, and which id a `Conflict` names
+- which reason a refused table is given, and which id a `Conflict` from `add` or `History.of` names
+- that revisions play no part in any rule, and that records read back from JSON
 - `Event.new` and `Change.is_move`
 - how soon an episode that no rule can take drops out of play, after which only a near miss is listed
-- that lookups and slightly late events stay cheap in a long history. The times under Cost are only
-  measured.
+- that lookups, slightly late events and small batches of recent ones stay cheap in a long history.
+  The times under Cost are only measured.
 
 The order of the ids within `created`, `altered` and `dissolved` isn't promised.

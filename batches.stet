@@ -38,17 +38,15 @@ pub fn History.apply(edit self, take batch: List<Record>) -> BatchReport fails C
   start = @first_affected(newer)
 
   before = Tail(@timeline, start)
-  spec applied = newer
   @revise(start, newer)
   after = Tail(@timeline, start)
   report = reports.compare_batch(before, after, corrected)
 
-  prove (old @timeline).has_distinct_ids()
   prove @timeline.has_distinct_ids()
+
+  // The corrections that were found beforehand are those that the two timelines show.
   prove every id: Text {
     corrected.has(id) == reports.is_corrected(old @timeline, @timeline, id)
-  } by {
-    prove identical(@record_named(id), applied.get(id) else (old self).record_named(id))
   }
 
   proof reports.only_the_tails_differ(
@@ -185,10 +183,6 @@ fn standing_events(take entries: List<Entry>, take newer: Map<Text, Record>) -> 
 
   var found = List<Event>()
   for done, entry in take entries {
-    invariant every j in 0..found.size {
-      every i in 0..j { found[i].id != found[j].id }
-    }
-
     invariant every event in found {
       not newer.has(event.id) and any i in 0..done { identical((old entries)[i].event, event) }
     }
@@ -208,10 +202,6 @@ fn standing_events(take entries: List<Entry>, take newer: Map<Text, Record>) -> 
     invariant kept.size <= found.size and every i in 0..kept.size { identical(found[i], kept[i]) }
     invariant every n in kept.size..found.size {
       any i in 0..done { identical(given[i].1, :event(found[n])) }
-    }
-
-    invariant every j in 0..found.size {
-      every i in 0..j { found[i].id != found[j].id }
     }
 
     invariant every i in 0..done {

@@ -14,12 +14,9 @@ pub fn late_equals_punctual(rules: Rules, events: List<Event>, late: Event) -> B
 
   var history = History.of(rules, events)
   prove every event in events { not is_stale(event, events) }
-  prove every event in events { history.holds(event) }
-  prove history.record_named(late.id) is none
 
   _ = history.add(late)
   whole = History.of(rules, events + [late])
-  prove every event in events + [late] { not is_stale(event, events + [late]) }
   prove every event in events + [late] { whole.holds(event) }
 
   proof arrival_is_ignored(history, whole)
@@ -36,8 +33,6 @@ pub fn reports_keep_placements_right(given: History, event: Event, id: Text) -> 
   (booked, now) = (given.placement(id), history.placement(id))
   report = added else return booked == now
 
-  prove if booked is some(placement) { placement.event == id }
-  prove if now is some(placement) { placement.event == id }
   prove history.has_id(id) == (given.has_id(id) or id == event.id)
   prove if booked is some(before) and now is some(after) and before != after {
     report.regrouped.has(Change { before, after })
@@ -144,12 +139,9 @@ pub fn records_restore_a_history(history: History) -> ProofOnly<Bool> {
 
   prove every id: Text {
     identical(restored.record_named(id), history.record_named(id))
-  } by {
-    prove stands(id, restored.record_named(id), none, saved)
   }
 
   proof holds_what_stands(history)
-  proof holds_what_stands(restored)
   proof arrival_is_ignored(history, restored)
   proof_only(
     identical(restored.timeline, history.timeline) and every id: Text {

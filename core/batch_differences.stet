@@ -153,12 +153,4 @@ proof fn tail_follows_timeline(line: Timeline, start: Size, tail: Tail) {
       comes_first(line, tail.placements[m].event, tail.placements[n].event)
     }
   }
-
-  prove every n in 0..tail.placements.size {
-    tail.placements[n].event == line.entries[start + n].event.id
-  }
-
-  prove every i in start..line.entries.size {
-    tail.placements[i - start].event == line.entries[i].event.id
-  }
 }

@@ -206,9 +206,6 @@ pub fn Timeline.push_all(edit self, take events: List<Event>) {
 
   events.sort_with((a, b) => a.is_before(b))
   spec sorted = events
-  prove every j in 0..sorted.size {
-    every i in 0..j { sorted[i].id != sorted[j].id }
-  }
 
   prove every j in 0..sorted.size {
     every i in 0..j { sorted[i].is_before(sorted[j]) }
@@ -216,7 +213,6 @@ pub fn Timeline.push_all(edit self, take events: List<Event>) {
 
   for done, event in take events {
     invariant identical(@rules, old @rules) and @entries.size == start + done
-    invariant identical(@entries[..start], old @entries)
     invariant every i in 0..done { identical(@entries[start + i].event, sorted[i]) }
     invariant every i in start..start + done { identical(@entries[i].event, sorted[i - start]) }
 

@@ -1,13 +1,13 @@
 # Notes
 
 ## Open questions
-- When several ids are in conflict, which should `History.of` name? Loading is to give what a batch gives,
-  which is the lowest id. But old programs are to keep their answers, and got the first conflict in time
-  order. It names the lowest.
-- Is it acceptable that `revision` is a field of `Event`? That's how `add` and `History.of` see it. But an
-  old pattern that lists every field needs `..`, and a whole event prints and encodes with one more field.
-- Should 100,000 records take seconds even if tens of thousands of one subject's episodes are open at
-  once? Each event is compared with all that are in play, so that takes up to two minutes.
+- Should an episode that's over be erased even if one that's kept depends on it? A kept episode may have
+  replaced it, or have begun by a `:starts` rule that looked at it. Erasing it would change the kept event's
+  placement (rule 13), unless the history remembered more than its standing records (rules 3 and 11). So
+  it's kept until nothing that's kept depends on it. An unbroken run of replacements is then kept back to
+  its start, however old that is, and the call doesn't say what it held back.
+- What should erasing do with an event whose revision is the largest Int? No withdrawal can be above it, so
+  its episode is kept, and the others are erased as usual.
 
 ## What must always hold
 1. Every standing event belongs to exactly one episode. A withdrawn or stale one is in no episode, count,
@@ -28,6 +28,11 @@
 10. For each id, the record with the highest revision stands, whenever it arrived. Revisions play no part
     in the order of events or in any rule.
 11. A history's standing records, applied to an empty one with the same table, give one that behaves alike.
+12. Erasing never takes part of an episode, or one that isn't over.
+13. Every event that erasing keeps has the placement that it had before, and every episode that it keeps is
+    as it was.
+14. An erased event leaves only a withdrawal, one revision above its own, so resending it never brings it
+    back.
 
 ## Other rules
 - A replaced episode keeps its events, and never takes another. The new one names it.
@@ -58,3 +63,9 @@
 - The order of an event's attributes makes neither a conflict nor a correction.
 - A correction alters an episode only if it changes its list of ids, its window, its ending or what it
   replaces. One that puts another of its events first gives it a new id, as a late event does.
+- With several ids in conflict, `History.of` names the lowest.
+- Episodes that replaced one another are erased together or not at all. Erasing just the later one would
+  let the earlier one take events again.
+- If a kept event's `:starts` rule fitted several episodes, erasing needs to keep only one of them. It goes
+  from the newest back, and keeps one that's over only if no other is left. So the event's explanation may
+  then name another episode as the chosen one.

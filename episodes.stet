@@ -2,9 +2,10 @@
 
 pub module
 
-part batches
+part batches, retention
 
 import ./core/conditions
+import ./core/erasing
 import ./core/events
 import ./core/explanations
 import ./core/grouping

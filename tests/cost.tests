@@ -1,7 +1,7 @@
 // A call's cost goes by the episodes that are in play, and not by the history's length. Each of
 // these tests would run far past a test's limit if a call cost as much as the events before it.
 import episodes { BatchReport, Event, History, Record, Rule, Rules }
-import ./repairs { claims, pump, repair, repeat_rule }
+import ./repairs { claims, day, pump, repair, repeat_rule }
 import ./worlds { World }
 
 const month = 24h * 30
@@ -77,6 +77,12 @@ test "a long episode takes small batches, even if they resend its oldest events"
 
     expect report.added.size == 2 and report.withdrawn.size == 1 and report.altered == ["a0"]
   }
+}
+
+test "half of a long history is erased" {
+  var history = claims([repeat_rule()], List.filled_by(100_000, n => pump("r{n}", n * 31)))
+  expect history.erase(Moment.epoch() + day * 1_550_000) == List.filled_by(50_000, n => "r{n}")
+  expect history.size() == 50_000
 }
 
 fn long_world() -> World { World.long(seed: each(0..4), size: 100_000) }

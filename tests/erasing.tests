@@ -1,0 +1,125 @@
+import episodes { BatchReport, Conflict, Event, History, Placement, Rule }
+import ./repairs { claims, day, pump, repair, repeat_rule }
+
+fn on_day(n: Int) -> Moment { Moment.epoch() + day * n }
+
+fn starts(id: Str) -> Placement {
+  Placement { event: id, episode: id, outcome: :started, rule: none }
+}
+
+fn two_claims() -> History {
+  claims([repeat_rule()], [pump("r1", 0), pump("r2", 25), pump("r3", 100)])
+}
+
+test "an episode that's over leaves only withdrawals" {
+  var history = two_claims()
+  expect "{try history.explain("r3")}".contains("r1")
+  expect history.erase(on_day(56)) == ["r1"] and history.size() == 1
+  for id in ["r1", "r2"] {
+    expect history.event(id) is none and history.placement(id) is none
+    expect history.explain(id) is none and history.episode(id) is none
+  }
+
+  expect history.open_at(on_day(30)).is_empty()
+  expect history.records() == [:withdrawal("r1", 1), :withdrawal("r2", 1), :event(pump("r3", 100))]
+  expect history.placement("r3") == starts("r3")
+  expect history.episode("r3")?.open_until == on_day(130)
+  expect not "{try history.explain("r3")}".contains("r1")
+}
+
+test "an episode is kept through the last instant of its window, and is erased only once" {
+  var history = two_claims()
+  expect history.erase(on_day(55)).is_empty()
+  expect history.records() == two_claims().records()
+  expect history.episodes() == two_claims().episodes()
+
+  expect history.erase(on_day(131)) == ["r1", "r3"] and history.size() == 0
+  expect history.erase(on_day(131)).is_empty()
+  expect history.records() == [:withdrawal("r1", 1), :withdrawal("r2", 1), :withdrawal("r3", 1)]
+}
+
+test "an episode that isn't over is kept whole, however old its first event is" {
+  events: List<Event> = [pump("r1", 0), repair("b1", 5, "belt"), pump("r2", 25), pump("r3", 50)]
+  var history = claims([repeat_rule()], events)
+  expect history.erase(on_day(40)) == ["b1"]
+  episode = try history.episode("r1")
+  expect episode.events == ["r1", "r2", "r3"] and episode.open_until == on_day(80)
+}
+
+test "only a revision above its withdrawal restores an erased event" {
+  var history = two_claims()
+  _ = history.erase(on_day(56))
+  saved = history.records()
+  expect history.add(pump("r2", 25)) is none
+  expect history.apply([:event(pump("r1", 0)), :event(pump("r2", 25))]) == BatchReport {}
+  expect history.apply([:event(pump("r2", 25, 1))]) fails Conflict { id: "r2" }
+  expect history.records() == saved
+  expect history.apply([:event(pump("r2", 25, 2))])
+    == BatchReport { added: [starts("r2")], created: ["r2"] }
+}
+
+test "an episode that's reopened after the cutoff is kept, but an erased one can't be reopened" {
+  relapse = Rule { ..repeat_rule(), name: "relapse", action: :reopens(day * 60, day * 30) }
+  var history = claims([repeat_rule(), relapse], [pump("r1", 0), pump("r2", 25), pump("r3", 100)])
+  expect history.placement("r3")?.outcome == :reopened
+  expect history.erase(on_day(70)).is_empty() and history.size() == 3
+
+  history = claims([repeat_rule(), relapse], [pump("r1", 0), pump("r2", 25)])
+  expect history.erase(on_day(70)) == ["r1"]
+  expect history.add(pump("r3", 100))?.placement == starts("r3")
+}
+
+test "a withdrawal is one revision above its event, and those that stand are left alone" {
+  var history = claims([repeat_rule()], [pump("r1", 0, 4), pump("r3", 100)])
+  _ = history.apply([:withdrawal("r2", 2)])
+  expect history.erase(on_day(31)) == ["r1"]
+  expect history.records() == [:withdrawal("r1", 5), :withdrawal("r2", 2), :event(pump("r3", 100))]
+}
+
+test "the cutoff isn't remembered" {
+  var history = two_claims()
+  _ = history.erase(on_day(56))
+  expect history.add(pump("r0", 10))?.placement == starts("r0")
+}
+
+test "an episode that an event closed is over just after that event" {
+  done = Rule { ..repeat_rule(), action: :continues(:closes) }
+  var history = claims([done], [pump("r1", 0), pump("r2", 5)])
+  expect history.erase(on_day(5)).is_empty()
+  expect history.erase(on_day(5) + 1us) == ["r1"]
+}
+
+test "an event with the largest revision can't be withdrawn, so its episode is kept" {
+  last = Int.max_value()
+  var history =
+    claims([repeat_rule()], [pump("r1", 0), pump("r2", 25, last), pump("r3", 100, last - 1)])
+
+  expect history.erase(on_day(200)) == ["r3"]
+  expect history.records()
+    == [:event(pump("r1", 0)), :event(pump("r2", 25, last)), :withdrawal("r3", last)]
+}
+
+fn swap_rule() -> Rule {
+  Rule { name: "swap", action: :replaces(day * 60, day * 10), when: [:one_of(:new_kind, ["swap"])] }
+}
+
+fn swap_on(id: Str, n: Int) -> Event { repair(id, n, "motor", "swap") }
+
+test "replaced episodes are kept until the last of their replacements is over" {
+  events: List<Event> = [
+    repair("b1", -50, "belt"),
+    pump("r1", 0),
+    swap_on("s1", 5),
+    swap_on("s2", 70),
+  ]
+  var history = claims([swap_rule()], events)
+  before = history.episodes()
+  expect history.erase(on_day(each(40, 70, 80))) == ["b1"] and history.episodes() == before[1..]
+  expect history.placement("s2")?.outcome == :replaced("s1")
+  expect history.erase(on_day(81)) == ["r1", "s1", "s2"]
+}
+
+test "a replaced episode is over even if its window hasn't run out" {
+  var history = claims([swap_rule()], [pump("r1", 0), swap_on("s1", 5)])
+  expect history.erase(on_day(16)) == ["r1", "s1"]
+}

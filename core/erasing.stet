@@ -14,6 +14,19 @@ pub fn survivors(line: Timeline, cutoff: Moment) -> List<Bool> {
     if is_pinned(line, position, cutoff) { stays[origin] = true }
   }
 
+  // An entry that stays needs one of its sponsors. It waits at the oldest of their lineages, which
+  // is decided last, and so stays only if no other does.
+  var waiting = List.filled(line.entries.size, List<Size>())
+  for origin in reverse 0..line.entries.size {
+    if waiting[origin].any(later => sponsors(line, later).all(head => not stays[origins[head]])) {
+      stays[origin] = true
+    }
+
+    if stays[origin] and sponsors(line, origin).map(head => origins[head]).min() is some(oldest) {
+      waiting[oldest].push(origin)
+    }
+  }
+
   origins.map(origin => stays[origin])
 }
 
@@ -33,4 +46,16 @@ fn is_pinned(line: Timeline, position: Size, cutoff: Moment) -> Bool {
   entry.event.at >= cutoff
     or (line.successor(position) is none and entry.standing.is_open_at(cutoff))
     or entry.event.revision == Int.max_value()
+}
+
+// If the entry's rule started an episode by looking at another, the heads that the rule fitted. Any
+// one of these *sponsors* gives the entry the same placement.
+fn sponsors(line: Timeline, position: Size) -> List<Size> {
+  entry = line.entries[position]
+  some(choice) = entry.choice else return []
+  if choice.head is none or entry.supersedes is not none { return [] }
+
+  line.heads_before(position).filter(head => {
+    timeline.obstacle(line.rules, line.entries, choice.rule, head, entry.event) is none
+  })
 }

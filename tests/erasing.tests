@@ -123,3 +123,47 @@ test "a replaced episode is over even if its window hasn't run out" {
   var history = claims([swap_rule()], [pump("r1", 0), swap_on("s1", 5)])
   expect history.erase(on_day(16)) == ["r1", "s1"]
 }
+
+// A visit starts an episode of its own, by this rule only if some episode is open.
+fn visit_rule() -> Rule {
+  Rule {
+    name: "visit",
+    action: :starts(day * 60),
+    when: [:one_of(:new_kind, ["visit"]), :within(day * 30, :first)],
+  }
+}
+
+fn visit(id: Str, n: Int) -> Event { repair(id, n, "none", "visit") }
+
+test "an episode is kept while a kept event's rule needs it" {
+  var history = claims([visit_rule()], [pump("r1", 0), visit("v1", 20), visit("v2", 45)])
+  before = history.placements()
+  expect history.erase(on_day(each(40, 90))).is_empty() and history.placements() == before
+  expect history.placement("v1")?.rule == "visit" and history.placement("v2")?.rule == "visit"
+  expect history.erase(on_day(106)) == ["r1", "v1", "v2"]
+}
+
+test "it's erased if the rule also fitted an episode that's kept anyway" {
+  events: List<Event> = [pump("r1", 0), repair("b1", 5, "belt"), visit("v1", 10), pump("r2", 25)]
+  var history = claims([visit_rule(), repeat_rule()], events)
+  expect history.erase(on_day(40)) == ["b1"] and history.placement("v1")?.rule == "visit"
+}
+
+test "of several that the rule fitted, only the oldest is kept" {
+  var history = claims([visit_rule()], [pump("r1", 0), pump("r2", 5), visit("v1", 10)])
+  expect history.erase(on_day(40)) == ["r2"] and history.placement("v1")?.rule == "visit"
+  expect history.erase(on_day(40)).is_empty()
+}
+
+test "an episode that's kept for a rule keeps its replacement, and so stays ended" {
+  events: List<Event> = [pump("r1", 0), visit("v1", 1), swap_on("s1", 2), pump("r2", 25)]
+  swap_pump = Rule {
+    ..swap_rule(),
+    when: [:one_of(:new_kind, ["swap"]), :one_of(:first("part"), ["pump"])],
+  }
+
+  var history = claims([visit_rule(), swap_pump, repeat_rule()], events)
+  expect history.erase(on_day(20)).is_empty()
+  expect history.episode("r1")?.ending == :replaced("s1")
+    and history.placement("r2") == starts("r2")
+}

@@ -1,6 +1,6 @@
 // A call's cost goes by the episodes that are in play, and not by the history's length. Each of
 // these tests would run far past a test's limit if a call cost as much as the events before it.
-import episodes { BatchReport, Event, History, Record, Rule, Rules }
+import episodes { Action, BatchReport, Event, History, Record, Rule, Rules }
 import ./repairs { claims, day, pump, repair, repeat_rule }
 import ./worlds { World }
 
@@ -83,6 +83,14 @@ test "half of a long history is erased" {
   var history = claims([repeat_rule()], List.filled_by(100_000, n => pump("r{n}", n * 31)))
   expect history.erase(Moment.epoch() + day * 1_550_000) == List.filled_by(50_000, n => "r{n}")
   expect history.size() == 50_000
+}
+
+test "a long run of episodes that each need the one before is kept, and then erased" {
+  action = each(Action.replaces(none, day), Action.starts(day))
+  rule = Rule { ..repeat_rule(), action }
+  var history = History.of(Rules.new([rule], day), List.filled_by(100_000, n => pump("r{n}", n)))
+  expect history.erase(Moment.epoch() + day * 100_000).is_empty()
+  expect history.erase(Moment.epoch() + day * 100_001).size == 100_000
 }
 
 fn long_world() -> World { World.long(seed: each(0..4), size: 100_000) }

@@ -1,5 +1,5 @@
 // Random feeds of corrections and withdrawals, against the model.
-import episodes { BatchReport, Change, Conflict, History, Record }
+import episodes { BatchReport, Change, Conflict, History, Record, Rule }
 import random
 import ./model
 import ./worlds { World }
@@ -150,4 +150,62 @@ test "a history that's restored from its records takes the next batch alike" {
       expect restored.records() == history.records()
     }
   }
+}
+
+test "erasing takes what the model says, changes nothing that's kept, and outlasts a resend" {
+  var taken = 0, held_back = 0
+  for seed in 0..1500 {
+    world = World.new(seed)
+    var rng = random.new(seed), history = History.of(world.rules(), world.events)
+    var sent = world.events.map(event => Record.event(event))
+    for batch in world.feed(seed)[..3] {
+      events = model.standing_events(sent)
+      cutoff = (rng.choice(world.events)?.at else Moment.epoch()) + 1m * rng.below(9)
+      expected = model.erased(world.list, world.default_window, events, cutoff)
+      over = model.over(world.list, world.default_window, events, cutoff)
+
+      before = copy history
+      erased = history.erase(cutoff)
+      expect (seed, erased) == (seed, expected.map(episode => episode.id))
+      expect history.placements() == before.placements().filter(was => not erased.has(was.episode))
+      expect history.episodes() == before.episodes().filter(was => not erased.has(was.id))
+      expect history.erase(cutoff).is_empty() and history.apply(before.records()) == BatchReport {}
+
+      for id in expected.flat_map(episode => episode.events) {
+        sent.push(:withdrawal(id, (try before.event(id)).revision + 1))
+      }
+
+      expect_only_standing_count(world, history, sent)
+      taken += erased.size
+      held_back += over.size - erased.size
+      if model.conflict(sent + batch) is none {
+        _ = history.apply(batch)
+        sent += batch
+      }
+    }
+  }
+
+  expect taken > 5000 and held_back > 300
+}
+
+test "erasing keeps as few episodes as the model does, when many rules look at one" {
+  var held_back = 0
+  for seed in 0..1500 {
+    var world = World.new(seed)
+    world.list.insert(seed % 2, Rule {
+      name: "beside",
+      action: :starts(1m * (seed % 9)),
+      when: [:same(:new("a"), :latest("b"))],
+    })
+
+    cutoff = (world.events.first()?.at else Moment.epoch()) + 1m * (seed % 5)
+    expected = model.erased(world.list, world.default_window, world.events, cutoff)
+    var history = History.of(world.rules(), world.events)
+    expect (seed, history.erase(cutoff)) == (seed, expected.map(episode => episode.id))
+    expect history.erase(cutoff).is_empty()
+    over = model.over(world.list, world.default_window, world.events, cutoff)
+    held_back += over.size - expected.size
+  }
+
+  expect held_back > 500
 }

@@ -87,6 +87,51 @@ pub fn group(rules: [Rule], default_window: Duration, events: [Event]) -> Groupe
   Grouped { episodes: groups.map(each => each.episode), placements, fitted, listed }
 }
 
+// The episodes whose events are all before the cutoff, and that aren't open then.
+pub fn over(
+  rules: [Rule],
+  default_window: Duration,
+  events: [Event],
+  cutoff: Moment,
+) -> List<Text> {
+  so_far = group(rules, default_window, events.filter(event => event.at <= cutoff)).episodes
+  open = so_far.filter(episode => episode.ending is :lapses and cutoff <= episode.open_until)
+  late = events.filter(event => event.at >= cutoff)
+  group(rules, default_window, events).episodes
+    .filter(episode => open.all(other => other.id != episode.id))
+    .filter(episode => late.all(event => not episode.events.has(event.id)))
+    .map(episode => episode.id)
+}
+
+// From the newest back, it tries doing without each episode that's over and those that replaced it,
+// and erases them if grouping the rest afresh changes nothing.
+pub fn erased(
+  rules: [Rule],
+  default_window: Duration,
+  events: [Event],
+  cutoff: Moment,
+) -> List<Episode> {
+  whole = group(rules, default_window, events)
+  over_ids = over(rules, default_window, events, cutoff)
+  var gone = List<Text>()
+  for episode in whole.episodes.reversed() {
+    var trial: List<Text> = [episode.id]
+    for later in whole.episodes {
+      if later.replaces is some(id) and trial.has(id) { trial.push(later.id) }
+    }
+
+    if not trial.all(id => over_ids.has(id)) { continue }
+    trial += gone
+    episodes = whole.episodes.filter(each => not trial.has(each.id))
+    placements = whole.placements.filter(each => not trial.has(each.episode))
+    left = events.filter(event => placements.any(each => each.event == event.id))
+    rest = group(rules, default_window, left)
+    if rest.episodes == episodes and rest.placements == placements { gone = trial }
+  }
+
+  whole.episodes.filter(episode => gone.has(episode.id))
+}
+
 data Option { rule: Int, group: Int = -1, touched: Int = -1 }
 
 fn options(rules: [Rule], groups: [Group], event: Event) -> List<Option> {

@@ -10,6 +10,7 @@ import ./core/events
 import ./core/explanations
 import ./core/grouping
 import ./core/records { is_stale, settle, stands }
+import ./core/remainder
 import ./core/reports { Tail }
 import ./core/rules
 import ./core/timeline

@@ -150,6 +150,32 @@ pub fn records_restore_a_history(history: History) -> ProofOnly<Bool> {
   )
 }
 
+// An erased event stays gone if it's resent, singly or in any batch that has no higher revision of
+// it.
+pub fn resending_never_restores(
+  given: History,
+  cutoff: Moment,
+  event: Event,
+  batch: List<Record>,
+) -> Bool {
+  proved require given.holds(event)
+  proved require every record in batch {
+    record.id() != event.id or record.revision() <= event.revision
+  }
+
+  claim succeeds and result
+
+  var history = given
+  _ = history.erase(cutoff)
+  if history.event(event.id) is not none { return true }
+
+  prove history.record_named(event.id) is some(:withdrawal(_, revision))
+    and revision > event.revision
+  if history.add(event) is not none { return false }
+  _ = history.apply(batch) catch _ {}
+  history.event(event.id) is none
+}
+
 // The events that a history groups, counts and explains are just those that stand.
 pub proof fn holds_what_stands(history: History) {
   claim every event: Event {

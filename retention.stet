@@ -5,15 +5,147 @@ part of episodes
 // their ids, in the order that they began. Each of their events leaves a withdrawal, one revision
 // above its own. What's kept stays as it was, so an episode that a kept one depends on is kept too.
 pub fn History.erase(edit self, cutoff: Moment) -> List<Text> {
-  stays = erasing.survivors(@timeline, cutoff)
-  var erased = List<Text>(), withdrawals = Map<Text, Record>()
-  for position, entry in @timeline.entries {
-    if stays[position] { continue }
-    id = entry.event.id
-    withdrawals[id] = :withdrawal(id, entry.event.revision + 1)
-    if entry.standing.first == position { erased.push(id) }
+  spec before = old self
+
+  claim never panics
+  claim identical(@timeline.rules, before.timeline.rules)
+
+  // It returns episodes that were over, each once, in the order that they began.
+  claim every id in result { erasing.is_over(before.timeline, id, cutoff) }
+  claim result
+    == grouping.beginnings(before.timeline, before.size())
+      .filter(first => not @has_id(before.timeline.entries[first].event.id))
+      .map(first => before.timeline.entries[first].event.id)
+
+  // All of their events are withdrawn, and no other record changes.
+  claim every position, entry in before.timeline.entries {
+    if grouping.episode_at(before.timeline, position) is some(episode) and result.has(episode) {
+      @record_named(entry.event.id) is some(:withdrawal(id, revision))
+        and id == entry.event.id
+        and revision == entry.event.revision + 1
+    } else {
+      identical(@record_named(entry.event.id), :event(entry.event))
+    }
   }
 
+  claim every id: Text {
+    before.has_id(id) or identical(@record_named(id), before.record_named(id))
+  }
+
+  // What's kept is as it was.
+  claim every entry in @timeline.entries {
+    grouping.placement_named(@timeline, entry.event.id)
+        == grouping.placement_named(before.timeline, entry.event.id)
+      and grouping.episode_named(@timeline, entry.event.id)
+        == grouping.episode_named(before.timeline, entry.event.id)
+  }
+
+  // Nothing is kept without a reason.
+  claim every position in 0..before.size() {
+    kept = before.timeline.entries.map(entry => @has_id(entry.event.id))
+    not kept[position] or erasing.has_reason_to_stay(before.timeline, kept, position, cutoff)
+  }
+
+  prove @timeline.has_distinct_ids()
+  stays = erasing.survivors(@timeline, cutoff)
+  erased = @episodes_that_go(stays)
+  withdrawals = @withdrawals_for(stays)
   @revise(@first_affected(withdrawals), withdrawals)
+
+  prove every position, entry in before.timeline.entries {
+    if stays[position] {
+      identical(@record_named(entry.event.id), :event(entry.event))
+    } else {
+      @record_named(entry.event.id) is some(:withdrawal(id, revision))
+        and id == entry.event.id
+        and revision == entry.event.revision + 1
+    }
+  } by {
+    prove identical(before.record_named(entry.event.id), :event(entry.event))
+  }
+
+  prove every position, entry in before.timeline.entries {
+    @has_id(entry.event.id) == stays[position]
+  }
+
+  prove before.timeline.entries.map(entry => @has_id(entry.event.id)) == stays
+  prove every position, entry in before.timeline.entries {
+    not stays[position] or any other in @timeline.entries { identical(entry.event, other.event) }
+  }
+
+  prove every other in @timeline.entries {
+    any position, entry in before.timeline.entries {
+      stays[position] and identical(entry.event, other.event)
+    }
+  } by {
+    prove identical(@record_named(other.event.id), :event(other.event))
+  }
+
+  spec firsts = grouping.beginnings(before.timeline, before.size())
+  prove every first in firsts { 0 <= first < stays.size }
+  prove firsts.filter(first => not stays[first])
+    == firsts.filter(first => not @has_id(before.timeline.entries[first].event.id))
+  proof remainder.the_rest_is_unchanged(before.timeline, @timeline, stays)
+  prove every position in 0..stays.size {
+    grouping.episode_at(before.timeline, position) is some(episode)
+      and erased.has(episode) != stays[position]
+  } by {
+    remainder.episodes_stay_whole(before.timeline, stays, position)
+    timeline.first_begins(before.timeline, position)
+  }
+
   erased
+}
+
+// The ids of the episodes whose entries don't stay, in the order that they began.
+fn History.episodes_that_go(self, stays: [Bool]) -> List<Text> {
+  proved require stays.size == @size()
+  claim result == grouping.beginnings(@timeline, @size())
+    .filter(first => not stays[first])
+    .map(first => @timeline.entries[first].event.id)
+  claim every id: Text {
+    result.has(id) == any position, entry in @timeline.entries {
+      entry.event.id == id and entry.standing.first == position and not stays[position]
+    }
+  }
+
+  var ids = List<Text>()
+  for position, entry in @timeline.entries {
+    invariant ids == grouping.beginnings(@timeline, position)
+      .filter(first => not stays[first])
+      .map(first => @timeline.entries[first].event.id)
+
+    if entry.standing.first == position and not stays[position] { ids.push(entry.event.id) }
+  }
+
+  ids
+}
+
+// A withdrawal for each event that doesn't stay, by id.
+fn History.withdrawals_for(self, stays: [Bool]) -> Map<Text, Record> {
+  proved require stays.size == @size()
+  proved require every position, entry in @timeline.entries {
+    stays[position] or entry.event.revision < Int.max_value()
+  }
+
+  claim every id, record in result { record.id() == id and @has_id(id) }
+  claim every position, entry in @timeline.entries {
+    if stays[position] {
+      not result.has(entry.event.id)
+    } else {
+      result.get(entry.event.id) is some(:withdrawal(_, revision))
+        and revision == entry.event.revision + 1
+    }
+  }
+
+  prove @timeline.has_distinct_ids()
+  var withdrawals = Map<Text, Record>()
+  for position, entry in @timeline.entries {
+    event = entry.event
+    if not stays[position] {
+      withdrawals[event.id] = :withdrawal(event.id, event.revision + 1)
+    }
+  }
+
+  withdrawals
 }

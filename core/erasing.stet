@@ -4,13 +4,34 @@
 // *origin*, the position of its first entry. It stays or goes whole, since a replacement's
 // placement names the episode before it, and that one would take events again without its
 // replacement.
-import ./timeline { Timeline }
+import ./grouping { episode_at, was_open }
+import ./remainder {
+  episodes_stay_whole, is_sponsor, keeps_lineages, keeps_sponsors, needs_sponsor,
+}
+import ./timeline { Timeline, is_head }
 
 // For each entry, whether it stays.
 pub fn survivors(line: Timeline, cutoff: Moment) -> List<Bool> {
+  proved require line.has_distinct_ids()
+  claim keeps_lineages(line, result) and keeps_sponsors(line, result)
+  claim every position in 0..result.size { result[position] or is_erasable(line, position, cutoff) }
+  claim every position in 0..result.size {
+    not result[position] or has_reason_to_stay(line, result, position, cutoff)
+  }
+
   origins = origins_in(line)
   var stays = List.filled(line.entries.size, false)
   for position, origin in origins {
+    invariant stays.size == origins.size
+    invariant every done in 0..position {
+      stays[origins[done]] or not is_pinned(line, done, cutoff)
+    }
+
+    invariant every first in 0..stays.size {
+      not stays[first] or (origins[first] == first and is_held(line, first, cutoff))
+    }
+
+    proof pinned_is_not_erasable(line, position, cutoff)
     if is_pinned(line, position, cutoff) { stays[origin] = true }
   }
 
@@ -18,22 +39,74 @@ pub fn survivors(line: Timeline, cutoff: Moment) -> List<Bool> {
   // is decided last, and so stays only if no other does.
   var waiting = List.filled(line.entries.size, List<Size>())
   for origin in reverse 0..line.entries.size {
-    if waiting[origin].any(later => sponsors(line, later).all(head => not stays[origins[head]])) {
+    invariant stays.size == origins.size and waiting.size == origins.size
+    invariant every done in 0..stays.size {
+      stays[origins[done]] or not is_pinned(line, done, cutoff)
+    }
+
+    invariant every first in 0..stays.size { not stays[first] or origins[first] == first }
+    invariant every first in 0..stays.size {
+      every later in waiting[first] {
+        origin <= later < stays.size
+          and first < later
+          and stays[later]
+          and is_oldest_sponsor(line, first, later)
+      }
+    }
+
+    invariant every later in origin..stays.size {
+      if stays[later] and needs_sponsor(line.entries[later]) {
+        any head in 0..later {
+          is_sponsor(line, head, later)
+            and (stays[origins[head]]
+              or (origins[head] < origin and waiting[origins[head]].has(later)))
+        }
+      }
+    }
+
+    invariant every first in 0..stays.size {
+      not stays[first]
+        or is_held(line, first, cutoff)
+        or (origin <= first and any later in first + 1..stays.size {
+          stays[later] and is_oldest_sponsor(line, first, later) and every head in 0..later {
+            if is_sponsor(line, head, later) { origins[head] == first or not stays[origins[head]] }
+          }
+        })
+    }
+
+    if waiting[origin].any(later => not is_sponsored(line, origins, stays, later)) {
       stays[origin] = true
     }
 
-    if stays[origin] and sponsors(line, origin).map(head => origins[head]).min() is some(oldest) {
+    if stays[origin] and oldest_sponsor(line, origins, origin) is some(oldest) {
       waiting[oldest].push(origin)
     }
   }
 
-  origins.map(origin => stays[origin])
+  found = origins.map(origin => stays[origin])
+  prove keeps_lineages(line, found)
+  prove every position in 0..found.size {
+    found[position] or is_erasable(line, position, cutoff)
+  } by {
+    unpinned_is_erasable(line, found, position, cutoff)
+  }
+
+  found
 }
 
 // For each entry, the origin of its lineage.
 fn origins_in(line: Timeline) -> List<Size> {
+  claim are_origins(line, result)
+  claim every position, origin in result { origin <= position and result[origin] == origin }
+  claim every position, entry in line.entries {
+    result[position] == if entry.supersedes is some(head) { result[head] } else { position }
+  }
+
   var origins = List<Size>()
   for position, entry in line.entries {
+    invariant origins.size == position
+    invariant every done, origin in origins { origin == origin_of(line, done) }
+
     origins.push(if entry.supersedes is some(head) { origins[head] } else { position })
   }
 
@@ -48,9 +121,42 @@ fn is_pinned(line: Timeline, position: Size, cutoff: Moment) -> Bool {
     or entry.event.revision == Int.max_value()
 }
 
+// Whether one of the entry's sponsors is in a lineage that stays.
+fn is_sponsored(line: Timeline, origins: [Size], stays: [Bool], position: Size) -> Bool {
+  proved require position < line.entries.size,
+    are_origins(line, origins),
+    stays.size == origins.size
+  claim result
+    == any head in 0..position { is_sponsor(line, head, position) and stays[origins[head]] }
+
+  sponsors(line, position).any(head => stays[origins[head]])
+}
+
+// The lowest origin among the entry's sponsors, or none if it needs none.
+fn oldest_sponsor(line: Timeline, origins: [Size], position: Size) -> Size? {
+  proved require position < line.entries.size, are_origins(line, origins)
+  claim if result is some(origin) {
+    origin < position and is_oldest_sponsor(line, origin, position)
+  } else {
+    not needs_sponsor(line.entries[position])
+  }
+
+  heads = sponsors(line, position)
+  origins[try heads.min_by(head => origins[head])]
+}
+
 // If the entry's rule started an episode by looking at another, the heads that the rule fitted. Any
 // one of these *sponsors* gives the entry the same placement.
 fn sponsors(line: Timeline, position: Size) -> List<Size> {
+  require position < line.entries.size
+  claim every head in result { head < position and is_sponsor(line, head, position) }
+  claim every head in 0..position {
+    if is_sponsor(line, head, position) { result.has(head) }
+  }
+
+  claim if needs_sponsor(line.entries[position]) { result.size > 0 }
+
+  prove timeline.is_placed(line.rules, line.entries[..position], line.entries[position])
   entry = line.entries[position]
   some(choice) = entry.choice else return []
   if choice.head is none or entry.supersedes is not none { return [] }
@@ -58,4 +164,119 @@ fn sponsors(line: Timeline, position: Size) -> List<Size> {
   line.heads_before(position).filter(head => {
     timeline.obstacle(line.rules, line.entries, choice.rule, head, entry.event) is none
   })
+}
+
+// The claims on erasing are written in these terms.
+
+// Whether all of an episode's events are before the cutoff, and it isn't open then.
+pub spec fn is_over(line: Timeline, id: Text, cutoff: Moment) -> Bool {
+  not was_open(line, line.entries.count(entry => entry.event.at <= cutoff), id, cutoff)
+    and every position, entry in line.entries {
+      episode_at(line, position) != id or entry.event.at < cutoff
+    }
+}
+
+// Whether the entry's episode is over, and there's a revision above its event's.
+pub spec fn is_erasable(line: Timeline, position: Int, cutoff: Moment) -> Bool {
+  opaque
+
+  entry = line.entries.get(position) else return false
+  episode_at(line, position) is some(id)
+    and is_over(line, id, cutoff)
+    and entry.event.revision < Int.max_value()
+}
+
+pub spec fn has_reason_to_stay(
+  line: Timeline,
+  stays: [Bool],
+  position: Size,
+  cutoff: Moment,
+) -> Bool {
+  origin = origin_of(line, position)
+  is_held(line, origin, cutoff) or is_last_sponsor(line, stays, origin)
+}
+
+// Whether some entry of this lineage can't be erased.
+pub spec fn is_held(line: Timeline, origin: Int, cutoff: Moment) -> Bool {
+  any position in 0..line.entries.size {
+    origin_of(line, position) == origin and not is_erasable(line, position, cutoff)
+  }
+}
+
+pub spec fn origin_of(line: Timeline, position: Size) -> Size {
+  claim result <= position
+  decreases position
+
+  entry = line.entries.get(position) else return position
+  if entry.supersedes is some(head) and head < position { origin_of(line, head) } else { position }
+}
+
+// Whether an entry that stays has no sponsor left outside this lineage.
+pub spec fn is_last_sponsor(line: Timeline, stays: [Bool], origin: Int) -> Bool {
+  stays.size == line.entries.size and any later, entry in line.entries {
+    later > origin and stays[later] and needs_sponsor(entry) and every head in 0..later {
+      if stays[head] and is_sponsor(line, head, later) {
+        origin_of(line, head) == origin
+      } else {
+        true
+      }
+    }
+  }
+}
+
+spec fn are_origins(line: Timeline, origins: [Size]) -> Bool {
+  origins.size == line.entries.size
+    and every position, origin in origins { origin == origin_of(line, position) }
+}
+
+spec fn is_oldest_sponsor(line: Timeline, origin: Int, later: Size) -> Bool {
+  (any head in 0..later {
+    is_sponsor(line, head, later) and origin_of(line, head) == origin
+  })
+    and every head in 0..later {
+      not is_sponsor(line, head, later) or origin <= origin_of(line, head)
+    }
+}
+
+proof fn pinned_is_not_erasable(line: Timeline, position: Size, cutoff: Moment) {
+  require position < line.entries.size, line.has_distinct_ids()
+  claim not (is_pinned(line, position, cutoff) and is_erasable(line, position, cutoff))
+
+  spec so_far = line.entries.count(entry => entry.event.at <= cutoff)
+  prove so_far == line.entries.partition_point(entry => entry.event.at <= cutoff)
+  grouping.heads_are_episodes(line, so_far, cutoff)
+  if line.entries[position].event.at < cutoff and is_head(line.entries, position) {
+    prove is_head(line.entries[..so_far], position)
+  }
+}
+
+// An episode that's open at the cutoff has a head then, which is either pinned or is followed by an
+// entry after the cutoff.
+proof fn unpinned_is_erasable(line: Timeline, stays: [Bool], position: Size, cutoff: Moment) {
+  require position < line.entries.size, line.has_distinct_ids(), keeps_lineages(line, stays)
+  require every other in 0..stays.size { stays[other] or not is_pinned(line, other, cutoff) }
+  claim stays[position] or is_erasable(line, position, cutoff)
+
+  if not stays[position] and episode_at(line, position) is some(id) {
+    episodes_stay_whole(line, stays, position)
+    prove every other in 0..stays.size { episode_at(line, other) != id or not stays[other] } by {
+      episodes_stay_whole(line, stays, other)
+    }
+
+    spec so_far = line.entries.count(entry => entry.event.at <= cutoff)
+    prove so_far == line.entries.partition_point(entry => entry.event.at <= cutoff)
+    grouping.heads_are_episodes(line, so_far, cutoff)
+    prove every head in 0..so_far {
+      if not stays[head] and is_head(line.entries[..so_far], head) {
+        not line.entries[head].standing.is_open_at(cutoff)
+      }
+    } by {
+      prove not is_pinned(line, head, cutoff)
+      if line.successor(head) is some(next) {
+        prove not stays[next] and not is_pinned(line, next, cutoff)
+      }
+    }
+
+    prove is_over(line, id, cutoff)
+  }
 }

@@ -69,6 +69,8 @@ fn main() {
     corrected
   })
 
+  timed("episodes erased from the older half", () => history.erase(events[events.size / 2].at).size)
+
   timed("episodes of 100,000 events, with 1,000 parts open", () => {
     History.of(claim_rules(2000h), repairs(100_000, parts: 1000)).episodes().size
   })

@@ -1,7 +1,8 @@
 # episodes
 Decides from a rule table whether each event continues, reopens, replaces or starts an episode: which
 rides are one journey, or which repairs are one claim. It explains each placement, and reports what a
-late event, a correction or a withdrawal regroups. It reads no clock and no files.
+late event, a correction or a withdrawal regroups. It erases old episodes when you ask. It reads no
+clock and no files.
 
 Add it with `stet add DIR local/episodes`, where DIR is this folder.
 
@@ -35,6 +36,9 @@ fn main() {
   for id in changes.corrected { Console.print("{id} is corrected") }
   for placement in changes.withdrawn { Console.print("{placement.event} is withdrawn") }
   for change in changes.regrouped { Console.print("  so now {change.after}") }
+
+  // Claims that were over by day 60 may be kept no longer.
+  for id in history.erase(Moment.epoch() + day * 60) { Console.print("episode {id} is erased") }
 }
 ```
 ```text
@@ -45,6 +49,7 @@ r2 continues r1, by "repeat repair"
 r3 is corrected
 r2 is withdrawn
   so now r3 starts an episode, since no rule applies
+episode r1 is erased
 ```
 A History is one subject's, so keep one for each card or machine, as demo/main.stet does.
 
@@ -95,6 +100,7 @@ A limit binds only its own rule, so a later rule may still take the episode.
 | `History.new(rules)`, `History.of(rules, events)` | Makes an empty history, or groups events given in any order, as a batch of them would |
 | `add(event)` | Adds an event, however late. Returns its placement, the earlier placements that changed, and the ids of the episodes that were created, altered and dissolved |
 | `apply(records)` | Applies a batch of events, corrections and withdrawals, all or nothing, and returns one report |
+| `erase(cutoff)` | Erases the episodes that were over by then, and returns their ids in the order that they began |
 | `explain(id)` | Says which rules and episodes were tried, why each didn't fit, and what else would have. It's data, and prints as English |
 | `placement(id)`, `placements()` | An event's episode, outcome and rule |
 | `episode(id)`, `episodes()` | An episode's events, window and ending |
@@ -137,6 +143,32 @@ batch that changes only revisions gives an empty report.
 In a program that was written before revisions, a pattern that lists every field of an `Event` now needs
 `..`, and a whole `Event` prints and encodes with its `revision`. Saved events read back with revision 0.
 
+## Erasing
+An episode is *over* if all its events are before the cutoff, and it isn't open at the cutoff. `erase`
+takes such an episode whole, and keeps any other whole, however old its first event is. It gives no
+report, since the events and episodes that are kept stay as they were.
+
+Each erased event leaves only a withdrawal, with its id and a revision one above its own. So its time,
+kind and attributes are gone from every lookup and explanation, and from `records()`, and resending it
+changes nothing. Withdrawals that already stand are left alone. The cutoff isn't remembered, so an old
+event that arrives afterward is taken as usual.
+
+- **An erased episode can't be reopened,** or replaced, or joined by a late event. If a rule has a
+  `closed_within`, keep the cutoff at least that long before any event that may still arrive.
+- **A correction with the same revision as the withdrawal is a conflict,** and its whole batch is refused.
+  If you erase an event of revision 0, its sender's next revision, 1, is just that. Only one above the
+  withdrawal's restores the event.
+
+**Some episodes are kept though they're over,** and aren't among the ids returned:
+- One that a kept episode replaced, or that replaced a kept one. So a run of replacements is kept back
+  to its start, however old that is, until the last of them is over.
+- One that a kept event's `:starts` rule looked at, unless the rule also fitted another that's kept.
+  That can form a run too.
+- One that has an event whose revision is the largest Int, since no withdrawal can be above that.
+
+Erasing either of the first two would change what's kept. A later call takes them, once nothing that's
+kept depends on them.
+
 ## Near misses
 When an explanation tries a rule on episodes, it takes those that are in play (see Cost), and also the
 rule's *near miss*. That's the most recent episode, not replaced, of which all the rule's conditions on
@@ -166,6 +198,9 @@ play, and each event costs more than the last.
 A batch of 100,000 records in any order takes about 0.1 s with a few episodes in play, and correcting
 the newest event takes about 2 µs. With a thousand in play they take 2 s and 30 µs. A batch that leaves
 100,000 episodes open at once takes about two minutes.
+
+Erasing looks at every event, even if it erases none, and replays those that are kept after the first
+that goes. Erasing half of 100,000 takes under 0.1 s with a few episodes in play.
 
 ## What's proved
 These hold for any table and any events.
@@ -198,6 +233,14 @@ These hold for any table and any events.
 - Each list in a batch's report has just what the table above says, once each. The lists of events are
   in time order.
 
+**Erasing**
+- `erase` returns only episodes that were over, each once, in the order that they began. Each of their
+  events becomes a withdrawal, one revision above its own, and no other record changes.
+- Every event that's kept has the placement that it had, and every episode that's kept is as it was.
+- An episode that's over is kept only for one of the three reasons under Erasing.
+- An erased event stays gone if it's resent, singly or in a batch with no higher revision of it
+  (proved.stet).
+
 **What the calls return**
 - `placement`, `placements` and a report give the episode, outcome and rule name that were chosen.
 - `episodes()` lists every event exactly once, in the episode that it was placed in. It and `episode`
@@ -213,19 +256,21 @@ These hold for any table and any events.
   an earlier event's episode is no longer in play.
 - It names the near miss of each rule that it tries on episodes, up to and including the chosen one,
   within the limit of 100 events. It lists no other episode that's out of play, and none twice for a rule.
-- `Rules.new`, `History.of`, `add`, `apply` and the lookups never panic, unless memory runs out.
+- `Rules.new`, `History.of`, `add`, `apply`, `erase` and the lookups never panic, unless memory runs out.
 
 **Where the proofs stop**
 
 The claims state these rules in terms of their own, which are in core/conditions.stet, terms.stet,
-listing.stet, differences.stet, batch_differences.stet, records.stet and reasons.stet. That those say
-what this page says is only tested, mostly against a separate plain model on thousands of random tables
-and histories.
+listing.stet, differences.stet, batch_differences.stet, records.stet, reasons.stet, erasing.stet and
+remainder.stet. That those say what this page says is only tested, mostly against a separate plain model
+on thousands of random tables and histories.
 
 These are only tested too:
 - the English that placements, explanations and failures print as, with its escapes and its lines
 - which reason a refused table is given, and which id a `Conflict` from `add` or `History.of` names
 - that revisions play no part in any rule, and that records read back from JSON
+- which episode erasing keeps when a `:starts` rule fitted several, and that the same cutoff again erases
+  nothing
 - `Event.new` and `Change.is_move`
 - how soon an episode that no rule can take drops out of play, after which only a near miss is listed
 - that lookups, slightly late events and small batches of recent ones stay cheap in a long history.

@@ -169,8 +169,6 @@ pub fn resending_never_restores(
   _ = history.erase(cutoff)
   if history.event(event.id) is not none { return true }
 
-  prove history.record_named(event.id) is some(:withdrawal(_, revision))
-    and revision > event.revision
   if history.add(event) is not none { return false }
   _ = history.apply(batch) catch _ {}
   history.event(event.id) is none

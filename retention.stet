@@ -46,7 +46,6 @@ pub fn History.erase(edit self, cutoff: Moment) -> List<Text> {
     not kept[position] or erasing.has_reason_to_stay(before.timeline, kept, position, cutoff)
   }
 
-  prove @timeline.has_distinct_ids()
   stays = erasing.survivors(@timeline, cutoff)
   erased = @episodes_that_go(stays)
   withdrawals = @withdrawals_for(stays)
@@ -60,31 +59,16 @@ pub fn History.erase(edit self, cutoff: Moment) -> List<Text> {
         and id == entry.event.id
         and revision == entry.event.revision + 1
     }
-  } by {
-    prove identical(before.record_named(entry.event.id), :event(entry.event))
   }
 
   prove every position, entry in before.timeline.entries {
     @has_id(entry.event.id) == stays[position]
   }
 
-  prove before.timeline.entries.map(entry => @has_id(entry.event.id)) == stays
   prove every position, entry in before.timeline.entries {
     not stays[position] or any other in @timeline.entries { identical(entry.event, other.event) }
   }
 
-  prove every other in @timeline.entries {
-    any position, entry in before.timeline.entries {
-      stays[position] and identical(entry.event, other.event)
-    }
-  } by {
-    prove identical(@record_named(other.event.id), :event(other.event))
-  }
-
-  spec firsts = grouping.beginnings(before.timeline, before.size())
-  prove every first in firsts { 0 <= first < stays.size }
-  prove firsts.filter(first => not stays[first])
-    == firsts.filter(first => not @has_id(before.timeline.entries[first].event.id))
   proof remainder.the_rest_is_unchanged(before.timeline, @timeline, stays)
   prove every position in 0..stays.size {
     grouping.episode_at(before.timeline, position) is some(episode)

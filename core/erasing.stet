@@ -243,7 +243,6 @@ proof fn pinned_is_not_erasable(line: Timeline, position: Size, cutoff: Moment) 
   claim not (is_pinned(line, position, cutoff) and is_erasable(line, position, cutoff))
 
   spec so_far = line.entries.count(entry => entry.event.at <= cutoff)
-  prove so_far == line.entries.partition_point(entry => entry.event.at <= cutoff)
   grouping.heads_are_episodes(line, so_far, cutoff)
   if line.entries[position].event.at < cutoff and is_head(line.entries, position) {
     prove is_head(line.entries[..so_far], position)
@@ -258,7 +257,6 @@ proof fn unpinned_is_erasable(line: Timeline, stays: [Bool], position: Size, cut
   claim stays[position] or is_erasable(line, position, cutoff)
 
   if not stays[position] and episode_at(line, position) is some(id) {
-    episodes_stay_whole(line, stays, position)
     prove every other in 0..stays.size { episode_at(line, other) != id or not stays[other] } by {
       episodes_stay_whole(line, stays, other)
     }
@@ -271,12 +269,9 @@ proof fn unpinned_is_erasable(line: Timeline, stays: [Bool], position: Size, cut
         not line.entries[head].standing.is_open_at(cutoff)
       }
     } by {
-      prove not is_pinned(line, head, cutoff)
       if line.successor(head) is some(next) {
         prove not stays[next] and not is_pinned(line, next, cutoff)
       }
     }
-
-    prove is_over(line, id, cutoff)
   }
 }

@@ -88,8 +88,6 @@ proof fn heads_agree(
 
   prove every j in 0..i {
     (after.entries[j].supersedes == head) == (before.entries[was[j]].supersedes == was[head])
-  } by {
-    prove is_unchanged(before, after, was, j)
   }
 
   prove every position in 0..was[i] {
@@ -117,10 +115,6 @@ proof fn fits_agree(
     == fits(before.rules, before.entries[..was[i]], rule, was[head], event)
 
   heads_agree(before, after, stays, was, i, head)
-  prove is_unchanged(before, after, was, head)
-  spec (now, then) = (after.entries[head].standing, before.entries[was[head]].standing)
-  prove identical(after.entries[now.first].event, before.entries[then.first].event)
-  prove identical(after.entries[head].event, before.entries[was[head]].event)
 }
 
 // The rule that was chosen still fits, and whatever fits now did before, so it's chosen again.
@@ -141,12 +135,7 @@ proof fn choices_agree(before: Timeline, after: Timeline, stays: [Bool], was: [S
   placed_as_chosen(before, was[i])
 
   if now.choice is some(choice) {
-    if choice.head is some(head) {
-      prove head < i
-      fits_agree(before, after, stays, was, i, head, choice.rule)
-    } else {
-      prove fits(rules, old_past, choice.rule, none, event)
-    }
+    if choice.head is some(head) { fits_agree(before, after, stays, was, i, head, choice.rule) }
 
     prove then.choice is some(other) and other.rule <= choice.rule
   }
@@ -165,9 +154,6 @@ proof fn choices_agree(before: Timeline, after: Timeline, stays: [Bool], was: [S
       prove any head in 0..i {
         was[head] == old_head and fits(rules, past, choice.rule, head, event)
       }
-    } else {
-      prove any head in 0..i { is_sponsor(before, was[head], was[i]) }
-      prove any head in 0..i { fits(rules, past, choice.rule, head, event) }
     }
 
     prove now.choice is some(other) and other.rule <= choice.rule
@@ -199,11 +185,8 @@ proof fn standings_agree(before: Timeline, after: Timeline, stays: [Bool], was: 
 
   claim is_unchanged(before, after, was, i)
 
-  if now.supersedes is some(head) { prove is_unchanged(before, after, was, head) }
   one_step(after, i)
   one_step(before, was[i])
-  placed_as_chosen(after, i)
-  placed_as_chosen(before, was[i])
   windows_follow_rules(after, i)
   windows_follow_rules(before, was[i])
 }
@@ -213,14 +196,7 @@ proof fn placements_agree(before: Timeline, after: Timeline, stays: [Bool], was:
   require are_unchanged(before, after, was, was.size)
   claim placement_at(after, i) == placement_at(before, was[i])
 
-  prove is_unchanged(before, after, was, i)
-
   placed_as_chosen(after, i)
-  placed_as_chosen(before, was[i])
-  if after.entries[i].supersedes is some(head) {
-    prove is_unchanged(before, after, was, head)
-    prove episode_at(after, head) == episode_at(before, was[head])
-  }
 }
 
 // An entry stays just if the first of its episode does.
@@ -229,7 +205,6 @@ pub proof fn episodes_stay_whole(line: Timeline, stays: [Bool], position: Size) 
   claim stays[line.entries[position].standing.first] == stays[position]
   decreases position
 
-  placed_as_chosen(line, position)
   if line.entries[position].supersedes is some(head) { episodes_stay_whole(line, stays, head) }
 }
 
@@ -278,12 +253,6 @@ proof fn episodes_agree(before: Timeline, after: Timeline, stays: [Bool], was: [
   claim episode_within(after, i, 0, was.size) == episode_within(before, was[i], 0, stays.size)
 
   prefixes_agree(before, after, stays, was, i, was.size, stays.size)
-  prove is_unchanged(before, after, was, i)
-  prove (after.entries[i].standing.first == i) == (before.entries[was[i]].standing.first == was[i])
-  if after.entries[i].supersedes is some(head) {
-    prove is_unchanged(before, after, was, head)
-    prove episode_at(after, head) == episode_at(before, was[head])
-  }
 }
 
 // Each event that stays has the placement that it had, and each episode is as it was.
@@ -306,25 +275,12 @@ pub proof fn the_rest_is_unchanged(before: Timeline, after: Timeline, stays: [Bo
   }
 
   spec was = after.entries.map(entry => before.position_for(entry.event))
-  prove every i in 0..was.size {
-    was[i] < stays.size
-      and stays[was[i]]
-      and identical(before.entries[was[i]].event, after.entries[i].event)
-  }
 
-  prove every j in 0..was.size {
-    every i in 0..j { was[i] < was[j] }
-  }
-
-  prove every position in 0..stays.size { not stays[position] or was.has(position) }
   entries_agree(before, after, stays, was, was.size)
-  prove after.has_distinct_ids()
   prove every i, entry in after.entries {
     placement_named(after, entry.event.id) == placement_named(before, entry.event.id)
       and episode_named(after, entry.event.id) == episode_named(before, entry.event.id)
   } by {
-    prove after.entries.find_where(other => other.event.id == entry.event.id) == i
-    prove before.entries.find_where(other => other.event.id == entry.event.id) == was[i]
     placements_agree(before, after, stays, was, i)
     episodes_agree(before, after, stays, was, i)
   }

@@ -237,7 +237,9 @@ These hold for any table and any events.
 - `erase` returns only episodes that were over, each once, in the order that they began. Each of their
   events becomes a withdrawal, one revision above its own, and no other record changes.
 - Every event that's kept has the placement that it had, and every episode that's kept is as it was.
-- An episode that's over is kept only for one of the three reasons under Erasing.
+  A kept event's explanation may change, since it no longer names what was erased.
+- An episode that's over is kept only for one of the three reasons under Erasing. Those can keep it
+  however old it is, so a call doesn't ensure that everything old is gone.
 - An erased event stays gone if it's resent, singly or in a batch with no higher revision of it
   (proved.stet).
 
@@ -248,14 +250,16 @@ These hold for any table and any events.
 - `open_at` lists just the episodes that were open then, the most recent first.
 - A report has every event that's now placed differently, once and in time order, with both of its
   placements. It has every episode that was created, altered or dissolved, once and in the right
-  list. It has nothing else. So a caller that bills for `created` and refunds `dissolved` has been
-  paid once for each episode that there is (proved.stet).
+  list. It has nothing else.
+- So until you erase, billing for `created` and refunding `dissolved` leaves each episode paid for once
+  (proved.stet). Erasing reports nothing as dissolved. If a correction or a late event then starts an
+  erased episode again, it's in `created` a second time.
 - An explanation has, in order of precedence, what was tried before the choice, the choice, and all
   else that fitted. Each verdict is true, and so are the values, times and limits in it.
-  It never leaves out an episode that a rule could have taken. `omits_episodes` is true just when
-  an earlier event's episode is no longer in play.
+  It never leaves out an episode that a rule could have taken, and lists none twice for a rule.
 - It names the near miss of each rule that it tries on episodes, up to and including the chosen one,
-  within the limit of 100 events. It lists no other episode that's out of play, and none twice for a rule.
+  within the limit of 100 events. Any other episode that it lists was in play as of the previous event,
+  however long ago that was. `omits_episodes` is true just when some episode was out of play by then.
 - `Rules.new`, `History.of`, `add`, `apply`, `erase` and the lookups never panic, unless memory runs out.
 
 **Where the proofs stop**

@@ -167,3 +167,40 @@ test "an episode that's kept for a rule keeps its replacement, and so stays ende
   expect history.episode("r1")?.ending == :replaced("s1")
     and history.placement("r2") == starts("r2")
 }
+
+test "replaced episodes are listed as held back, until the last of their replacements is over" {
+  swap_open = Rule { ..swap_rule(), action: :replaces(none, day * 30) }
+  events: List<Event> = [pump("r1", 0), swap_on("s1", 20), swap_on("s2", 45)]
+  var history = claims([swap_open, repeat_rule()], events)
+  expect history.held_back(on_day(60)) == ["r1", "s1"]
+  expect history.erase(on_day(60)).is_empty()
+  expect history.held_back(on_day(60)) == ["r1", "s1"]
+
+  expect history.held_back(on_day(76)).is_empty()
+  expect history.erase(on_day(76)) == ["r1", "s1", "s2"]
+}
+
+test "twenty years of repairs that each need the one before are all listed as held back" {
+  other_part = Rule {
+    name: "other part",
+    action: :starts(day * 30),
+    when: [:different(:new("part"), :first("part"))],
+  }
+
+  events = List.filled_by(365, n => repair("r{n}", n * 20, "part {n % 3}"))
+  var history = claims([repeat_rule(), other_part], events)
+  expect history.erase(on_day(6915)).is_empty()
+  expect history.held_back(on_day(6915)) == List.filled_by(345, n => "r{n}")
+}
+
+test "an episode that has an event at the largest revision is listed as held back" {
+  var history = claims([repeat_rule()], [pump("r1", 0, Int.max_value()), repair("b1", 5, "belt")])
+  expect history.held_back(on_day(56)) == ["r1"]
+  expect history.erase(on_day(56)) == ["b1"]
+}
+
+test "an episode that isn't over, or that erasing would take, isn't listed as held back" {
+  history = two_claims()
+  expect history.held_back(on_day(each(55, 56))).is_empty()
+  expect history.records() == two_claims().records()
+}

@@ -1,4 +1,5 @@
 // Laws that take several calls to state. This file is only here for its proofs.
+import ./core/erasing { is_over }
 import ./core/records { is_stale, stands }
 import ./core/timeline { Entry, Timeline }
 import ./episodes { Change, Event, History, Record, Rules }
@@ -147,6 +148,20 @@ pub fn records_restore_a_history(history: History) -> ProofOnly<Bool> {
     identical(restored.timeline, history.timeline) and every id: Text {
       identical(restored.record_named(id), history.record_named(id))
     }
+  )
+}
+
+// Each episode that's over is either erased or listed as held back, never both, and nothing else is
+// either. So if the list is empty, erasing leaves no episode that's over.
+pub fn over_is_erased_or_held_back(given: History, cutoff: Moment, id: Text) -> ProofOnly<Bool> {
+  claim result
+
+  var history = given
+  listed = history.held_back(cutoff)
+  erased = history.erase(cutoff)
+  proof_only(
+    Int(erased.has(id)) + Int(listed.has(id))
+      == Int(given.episode(id) is not none and is_over(given.timeline, id, cutoff))
   )
 }
 

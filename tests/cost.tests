@@ -89,6 +89,7 @@ test "a long run of episodes that each need the one before is kept, and then era
   action = each(Action.replaces(none, day), Action.starts(day))
   rule = Rule { ..repeat_rule(), action }
   var history = History.of(Rules.new([rule], day), List.filled_by(100_000, n => pump("r{n}", n)))
+  expect history.held_back(Moment.epoch() + day * 100_000).size == 99_999
   expect history.erase(Moment.epoch() + day * 100_000).is_empty()
   expect history.erase(Moment.epoch() + day * 100_001).size == 100_000
 }

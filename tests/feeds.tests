@@ -152,6 +152,10 @@ test "a history that's restored from its records takes the next batch alike" {
   }
 }
 
+fn expect_held_back(before: History, after: History, cutoff: Moment, expected: List<Text>) {
+  expect before.held_back(cutoff) == expected and after.held_back(cutoff) == expected
+}
+
 test "erasing takes what the model says, changes nothing that's kept, and outlasts a resend" {
   var taken = 0, held_back = 0
   for seed in 0..1500 {
@@ -167,6 +171,7 @@ test "erasing takes what the model says, changes nothing that's kept, and outlas
       before = copy history
       erased = history.erase(cutoff)
       expect (seed, erased) == (seed, expected.map(episode => episode.id))
+      expect_held_back(before, history, cutoff, over.filter(id => not erased.has(id)))
       expect history.placements() == before.placements().filter(was => not erased.has(was.episode))
       expect history.episodes() == before.episodes().filter(was => not erased.has(was.id))
       expect history.erase(cutoff).is_empty() and history.apply(before.records()) == BatchReport {}
@@ -201,9 +206,12 @@ test "erasing keeps as few episodes as the model does, when many rules look at o
     cutoff = (world.events.first()?.at else Moment.epoch()) + 1m * (seed % 5)
     expected = model.erased(world.list, world.default_window, world.events, cutoff)
     var history = History.of(world.rules(), world.events)
-    expect (seed, history.erase(cutoff)) == (seed, expected.map(episode => episode.id))
+    before = copy history
+    erased = history.erase(cutoff)
+    expect (seed, erased) == (seed, expected.map(episode => episode.id))
     expect history.erase(cutoff).is_empty()
     over = model.over(world.list, world.default_window, world.events, cutoff)
+    expect_held_back(before, history, cutoff, over.filter(id => not erased.has(id)))
     held_back += over.size - expected.size
   }
 

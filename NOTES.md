@@ -1,13 +1,7 @@
 # Notes
 
 ## Open questions
-- Should an episode that's over be erased even if one that's kept depends on it? A kept episode may have
-  replaced it, or have begun by a `:starts` rule that looked at it. Erasing it would change the kept event's
-  placement (rule 13), unless the history remembered more than its standing records (rules 3 and 11). So
-  it's kept until nothing that's kept depends on it. An unbroken run of replacements is then kept back to
-  its start, however old that is, and the call doesn't say what it held back.
-- What should erasing do with an event whose revision is the largest Int? No withdrawal can be above it, so
-  its episode is kept, and the others are erased as usual.
+None.
 
 ## What must always hold
 1. Every standing event belongs to exactly one episode. A withdrawn or stale one is in no episode, count,
@@ -33,6 +27,8 @@
     as it was.
 14. An erased event leaves only a withdrawal, one revision above its own, so resending it never brings it
     back.
+15. Each episode that's over is either erased or listed by `held_back`, never both, and no other episode is
+    either. The list is the same before and after erasing at that cutoff.
 
 ## Other rules
 - A replaced episode keeps its events, and never takes another. The new one names it.

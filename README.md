@@ -38,7 +38,11 @@ fn main() {
   for change in changes.regrouped { Console.print("  so now {change.after}") }
 
   // Claims that were over by day 60 may be kept no longer.
-  for id in history.erase(Moment.epoch() + day * 60) { Console.print("episode {id} is erased") }
+  cutoff = Moment.epoch() + day * 60
+  for id in history.erase(cutoff) { Console.print("episode {id} is erased") }
+
+  // Erasing may have to keep some of those, so check before you count the limit as met.
+  Console.print("over, but still kept: {history.held_back(cutoff)}")
 }
 ```
 ```text
@@ -50,6 +54,7 @@ r3 is corrected
 r2 is withdrawn
   so now r3 starts an episode, since no rule applies
 episode r1 is erased
+over, but still kept: []
 ```
 A History is one subject's, so keep one for each card or machine, as demo/main.stet does.
 
@@ -101,6 +106,7 @@ A limit binds only its own rule, so a later rule may still take the episode.
 | `add(event)` | Adds an event, however late. Returns its placement, the earlier placements that changed, and the ids of the episodes that were created, altered and dissolved |
 | `apply(records)` | Applies a batch of events, corrections and withdrawals, all or nothing, and returns one report |
 | `erase(cutoff)` | Erases the episodes that were over by then, and returns their ids in the order that they began |
+| `held_back(cutoff)` | The ids of the episodes that are over by then but that erasing keeps, in the order that they began |
 | `explain(id)` | Says which rules and episodes were tried, why each didn't fit, and what else would have. It's data, and prints as English |
 | `placement(id)`, `placements()` | An event's episode, outcome and rule |
 | `episode(id)`, `episodes()` | An episode's events, window and ending |
@@ -169,6 +175,10 @@ event that arrives afterward is taken as usual.
 Erasing either of the first two would change what's kept. A later call takes them, once nothing that's
 kept depends on them.
 
+So an empty list from `erase` doesn't mean that nothing is over. `held_back(cutoff)` lists the episodes
+that are kept for any of these reasons. It changes nothing, and gives the same list before and after
+erasing at that cutoff. If it's empty, erasing leaves no episode that's over.
+
 ## Near misses
 When an explanation tries a rule on episodes, it takes those that are in play (see Cost), and also the
 rule's *near miss*. That's the most recent episode, not replaced, of which all the rule's conditions on
@@ -200,7 +210,8 @@ the newest event takes about 2 µs. With a thousand in play they take 2 s and 30
 100,000 episodes open at once takes about two minutes.
 
 Erasing looks at every event, even if it erases none, and replays those that are kept after the first
-that goes. Erasing half of 100,000 takes under 0.1 s with a few episodes in play.
+that goes. Erasing half of 100,000 takes under 0.1 s with a few episodes in play. `held_back` looks at
+every event too, and replays none.
 
 ## What's proved
 These hold for any table and any events.
@@ -240,6 +251,8 @@ These hold for any table and any events.
   A kept event's explanation may change, since it no longer names what was erased.
 - An episode that's over is kept only for one of the three reasons under Erasing. Those can keep it
   however old it is, so a call doesn't ensure that everything old is gone.
+- Each episode that's over is either erased or listed by `held_back` just before, never both, and nothing
+  else is either (proved.stet). That list has each once, in the order that they began.
 - An erased event stays gone if it's resent, singly or in a batch with no higher revision of it
   (proved.stet).
 
@@ -273,8 +286,8 @@ These are only tested too:
 - the English that placements, explanations and failures print as, with its escapes and its lines
 - which reason a refused table is given, and which id a `Conflict` from `add` or `History.of` names
 - that revisions play no part in any rule, and that records read back from JSON
-- which episode erasing keeps when a `:starts` rule fitted several, and that the same cutoff again erases
-  nothing
+- which episode erasing keeps when a `:starts` rule fitted several, that the same cutoff again erases
+  nothing, and that `held_back` gives the same list after erasing
 - `Event.new` and `Change.is_move`
 - how soon an episode that no rule can take drops out of play, after which only a near miss is listed
 - that lookups, slightly late events and small batches of recent ones stay cheap in a long history.

@@ -159,6 +159,15 @@ pub fn over_is_erased_or_held_back(given: History, cutoff: Moment, id: Text) -> 
   var history = given
   listed = history.held_back(cutoff)
   erased = history.erase(cutoff)
+
+  spec line = given.timeline
+  spec is_episode = any first, entry in line.entries {
+    entry.event.id == id and entry.standing.first == first
+  }
+
+  prove (given.episode(id) is not none) == is_episode
+  prove erased.has(id) == (is_episode and not history.has_id(id))
+  prove listed.has(id) == (is_episode and history.has_id(id) and is_over(line, id, cutoff))
   proof_only(
     Int(erased.has(id)) + Int(listed.has(id))
       == Int(given.episode(id) is not none and is_over(given.timeline, id, cutoff))

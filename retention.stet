@@ -40,14 +40,18 @@ pub fn History.erase(edit self, cutoff: Moment) -> List<Text> {
         == grouping.episode_named(before.timeline, entry.event.id)
   }
 
-  // Nothing is kept without a reason.
+  // What's kept is what `held_back` goes by, and nothing is kept without a reason.
+  claim every position, entry in before.timeline.entries {
+    @has_id(entry.event.id) == erasing.survivors(before.timeline, cutoff)[position]
+  }
+
   claim every position in 0..before.size() {
     kept = before.timeline.entries.map(entry => @has_id(entry.event.id))
     not kept[position] or erasing.has_reason_to_stay(before.timeline, kept, position, cutoff)
   }
 
   stays = erasing.survivors(@timeline, cutoff)
-  erased = @episodes_that_go(stays)
+  erased = @episodes_marked(stays.map(is_kept => not is_kept))
   withdrawals = @withdrawals_for(stays)
   @revise(@first_affected(withdrawals), withdrawals)
 
@@ -81,25 +85,71 @@ pub fn History.erase(edit self, cutoff: Moment) -> List<Text> {
   erased
 }
 
-// The ids of the episodes whose entries don't stay, in the order that they began.
-fn History.episodes_that_go(self, stays: [Bool]) -> List<Text> {
-  proved require stays.size == @size()
+// The ids of the episodes that are over by the cutoff but that `erase` keeps, in the order that
+// they began. It's the same list before erasing at that cutoff and after.
+pub fn History.held_back(self, cutoff: Moment) -> List<Text> {
+  spec kept = erasing.survivors(@timeline, cutoff)
+
+  claim never panics
+  claim result
+    == grouping.beginnings(@timeline, @size())
+      .filter(first => kept[first])
+      .map(first => @timeline.entries[first].event.id)
+      .filter(id => erasing.is_over(@timeline, id, cutoff))
+
+  claim every id: Text {
+    result.has(id)
+      == (erasing.is_over(@timeline, id, cutoff) and any position, entry in @timeline.entries {
+        entry.event.id == id and entry.standing.first == position and kept[position]
+      })
+  }
+
+  stays = erasing.survivors(@timeline, cutoff)
+  ongoing = @not_over(cutoff)
+  var ids = @episodes_marked(stays)
+  ids.retain(id => not ongoing.has(id))
+  ids
+}
+
+// The ids of the episodes that are open at the cutoff, or have an event that isn't before it.
+fn History.not_over(self, cutoff: Moment) -> Set<Text> {
+  claim every id: Text { result.has(id) != erasing.is_over(@timeline, id, cutoff) }
+
+  open = @open_at(cutoff)
+  var ids = Set.of(open)
+  for position, entry in @timeline.entries {
+    invariant every id: Text {
+      ids.has(id)
+        == (open.has(id) or any done in 0..position {
+          grouping.episode_at(@timeline, done) == id and @timeline.entries[done].event.at >= cutoff
+        })
+    }
+
+    if entry.event.at >= cutoff { ids.put(grouping.episode_id(@timeline, position)) }
+  }
+
+  ids
+}
+
+// The ids of the episodes whose entries are marked, in the order that they began.
+fn History.episodes_marked(self, marks: [Bool]) -> List<Text> {
+  proved require marks.size == @size()
   claim result == grouping.beginnings(@timeline, @size())
-    .filter(first => not stays[first])
+    .filter(first => marks[first])
     .map(first => @timeline.entries[first].event.id)
   claim every id: Text {
     result.has(id) == any position, entry in @timeline.entries {
-      entry.event.id == id and entry.standing.first == position and not stays[position]
+      entry.event.id == id and entry.standing.first == position and marks[position]
     }
   }
 
   var ids = List<Text>()
   for position, entry in @timeline.entries {
     invariant ids == grouping.beginnings(@timeline, position)
-      .filter(first => not stays[first])
+      .filter(first => marks[first])
       .map(first => @timeline.entries[first].event.id)
 
-    if entry.standing.first == position and not stays[position] { ids.push(entry.event.id) }
+    if entry.standing.first == position and marks[position] { ids.push(entry.event.id) }
   }
 
   ids

@@ -1,6 +1,8 @@
 import episodes { BatchReport, Conflict, Event, History, Placement, Rule }
 import ./repairs { claims, day, pump, repair, repeat_rule }
 
+const largest = 9_223_372_036_854_775_807
+
 fn on_day(n: Int) -> Moment { Moment.epoch() + day * n }
 
 fn starts(id: Str) -> Placement {
@@ -56,6 +58,40 @@ test "only a revision above its withdrawal restores an erased event" {
   expect history.records() == saved
   expect history.apply([:event(pump("r2", 25, 2))])
     == BatchReport { added: [starts("r2")], created: ["r2"] }
+}
+
+test "a correction of an erased event doesn't hold up the rest of its batch" {
+  var history = two_claims()
+  _ = history.erase(on_day(56))
+  r4 = Placement { event: "r4", episode: "r3", outcome: :continued, rule: "repeat" }
+  expect history.apply([:event(pump("r2", 26, 1)), :event(pump("r4", 110))])
+    == BatchReport { added: [r4], altered: ["r3"] }
+}
+
+test "an erased claim isn't billed again when it's corrected, even after restoring" {
+  var history = two_claims()
+  _ = history.erase(on_day(56))
+  saved = history.records()
+  if each(false, true) {
+    history = claims([repeat_rule()], [])
+    _ = history.apply(saved)
+  }
+
+  expect history.apply([:event(pump("r1", 0, 2))]) == BatchReport {}
+  expect history.add(pump("r1", 0, 2)) is none
+  expect history.apply([:withdrawal("r2", 3)]) == BatchReport {}
+  expect history.apply([:event(pump("r1", 0, largest))]) fails Conflict { id: "r1" }
+  expect history.add(pump("r1", 0, largest)) fails Conflict { id: "r1" }
+  expect history.records() == saved
+  expect history.add(pump("r9", 10))?.placement == starts("r9")
+}
+
+test "a withdrawal that earlier erasing left keeps its revision, so a higher one restores it" {
+  var history = claims([repeat_rule()], [])
+  _ = history.apply([:withdrawal("r1", 1), :event(pump("r3", 100))])
+  expect history.erase(on_day(56)).is_empty() and history.record("r1") == :withdrawal("r1", 1)
+  expect history.apply([:event(pump("r1", 0, 2))])
+    == BatchReport { added: [starts("r1")], created: ["r1"] }
 }
 
 test "an episode that's reopened after the cutoff is kept, but an erased one can't be reopened" {

@@ -174,17 +174,37 @@ pub fn over_is_erased_or_held_back(given: History, cutoff: Moment, id: Text) -> 
   )
 }
 
-// An erased event stays gone if it's resent, singly or in any batch that has no higher revision of
-// it.
-pub fn resending_never_restores(
+// An erased event stays gone whatever is sent next, singly or in a batch.
+pub fn nothing_restores_the_erased(
+  given: History,
+  cutoff: Moment,
+  id: Text,
+  event: Event,
+  batch: List<Record>,
+) -> Bool {
+  proved require given.has_id(id)
+  claim result
+
+  var history = given
+  _ = history.erase(cutoff)
+  if history.event(id) is not none { return true }
+
+  left = history.record(id)
+  _ = history.add(event) catch _ {}
+  _ = history.apply(batch) catch _ {}
+  history.event(id) is none and history.record(id) == left
+}
+
+// It's ignored if it's sent again at any revision but the largest, so it never holds up a batch.
+pub fn the_erased_are_ignored(
   given: History,
   cutoff: Moment,
   event: Event,
   batch: List<Record>,
 ) -> Bool {
-  proved require given.holds(event)
+  proved require given.has_id(event.id) and event.revision < Int.max_value()
   proved require every record in batch {
-    record.id() != event.id or record.revision() <= event.revision
+    record.id() != event.id or record.revision() < Int.max_value()
   }
 
   claim succeeds and result
@@ -194,8 +214,8 @@ pub fn resending_never_restores(
   if history.event(event.id) is not none { return true }
 
   if history.add(event) is not none { return false }
-  _ = history.apply(batch) catch _ {}
-  history.event(event.id) is none
+  _ = history.apply(batch) catch conflict { return conflict.id != event.id }
+  true
 }
 
 // The events that a history groups, counts and explains are just those that stand.

@@ -193,6 +193,31 @@ test "erasing takes what the model says, changes nothing that's kept, and outlas
   expect taken > 5000 and held_back > 300
 }
 
+test "a feed that goes on after erasing is taken as if it never named the erased events" {
+  var ignored = 0
+  for seed in 0..400 {
+    world = World.new(seed)
+    var history = History.of(world.rules(), world.events)
+    _ = history.erase(Moment.epoch() + 1m * (seed % 80))
+    gone = world.events.map(event => event.id).filter(id => history.event(id) is none)
+
+    var spared = copy history
+    for batch in world.feed(seed) {
+      others = batch.filter(record => not gone.has(copy record.id()))
+      if model.conflict(spared.records() + others) is some(lowest) {
+        expect history.apply(batch) fails Conflict { id } and id == lowest
+      } else {
+        expect (seed, history.apply(batch)) == (seed, spared.apply(others))
+        ignored += batch.size - others.size
+      }
+
+      expect history.records() == spared.records()
+    }
+  }
+
+  expect ignored > 5000
+}
+
 test "erasing keeps as few episodes as the model does, when many rules look at one" {
   var held_back = 0
   for seed in 0..1500 {

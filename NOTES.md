@@ -25,8 +25,9 @@ None.
 12. Erasing never takes part of an episode, or one that isn't over.
 13. Every event that erasing keeps has the placement that it had before, and every episode that it keeps is
     as it was.
-14. An erased event leaves only a withdrawal, one revision above its own, so resending it never brings it
-    back.
+14. An erased event leaves only a withdrawal, at the largest revision, so no resend or correction ever
+    brings it back. Withdrawals that already stand are left alone, even the lower ones that earlier
+    versions left on erasing.
 15. Each episode that's over is either erased or listed by `held_back`, never both, and no other episode is
     either. The list is the same before and after erasing at that cutoff.
 

@@ -127,7 +127,7 @@ whole number from 0 up. An event's `revision` is 0 unless you set it. For each i
 highest revision *stands*, whenever it arrived. A lower one is *stale* and is ignored, and an exact
 repeat counts once. Revisions play no part in the order of events or in any rule.
 
-A correction is a whole event with a higher revision, such as one more than that of `record(id)`. While
+A correction is a whole event with a higher revision, such as one more than that of `event(id)`. While
 a withdrawal stands, its event is in no episode, count, event lookup or explanation. The withdrawal is
 remembered even if the event hasn't arrived, and only an event with a higher revision restores it.
 
@@ -154,16 +154,19 @@ An episode is *over* if all its events are before the cutoff, and it isn't open 
 takes such an episode whole, and keeps any other whole, however old its first event is. It gives no
 report, since the events and episodes that are kept stay as they were.
 
-Each erased event leaves only a withdrawal, with its id and a revision one above its own. So its time,
-kind and attributes are gone from every lookup and explanation, and from `records()`, and resending it
-changes nothing. Withdrawals that already stand are left alone. The cutoff isn't remembered, so an old
-event that arrives afterward is taken as usual.
+Each erased event leaves only a withdrawal, with its id and the largest revision there is. So its time,
+kind and attributes are gone from every lookup and explanation, and from `records()`, and no resend or
+correction brings it back. The cutoff isn't remembered, so an old event with a new id is taken as usual.
+
+Withdrawals that already stand are left alone. That includes those from earlier versions, whose erasing
+left one just above the event's revision, so a higher revision still restores such an event.
 
 - **An erased episode can't be reopened,** or replaced, or joined by a late event. If a rule has a
   `closed_within`, keep the cutoff at least that long before any event that may still arrive.
-- **A correction with the same revision as the withdrawal is a conflict,** and its whole batch is refused.
-  If you erase an event of revision 0, its sender's next revision, 1, is just that. Only one above the
-  withdrawal's restores the event.
+- **An erased id can't be used again.** Any lower record of it is stale and is ignored, and an event at
+  the largest revision is a conflict. Adding one to the revision that `record(id)` gives would overflow.
+- **Whatever stores the records must keep that revision exact.** It's 9,223,372,036,854,775,807, which a
+  64-bit integer holds. A float doesn't, so JavaScript's `JSON.parse` rounds it.
 
 **Some episodes are kept though they're over,** and aren't among the ids returned:
 - One that a kept episode replaced, or that replaced a kept one. So a run of replacements is kept back
@@ -246,15 +249,15 @@ These hold for any table and any events.
 
 **Erasing**
 - `erase` returns only episodes that were over, each once, in the order that they began. Each of their
-  events becomes a withdrawal, one revision above its own, and no other record changes.
+  events becomes a withdrawal at the largest revision, and no other record changes.
 - Every event that's kept has the placement that it had, and every episode that's kept is as it was.
   A kept event's explanation may change, since it no longer names what was erased.
 - An episode that's over is kept only for one of the three reasons under Erasing. Those can keep it
   however old it is, so a call doesn't ensure that everything old is gone.
 - Each episode that's over is either erased or listed by `held_back` just before, never both, and nothing
   else is either (proved.stet). That list has each once, in the order that they began.
-- An erased event stays gone if it's resent, singly or in a batch with no higher revision of it
-  (proved.stet).
+- An erased event stays gone whatever is sent afterward, since no call displaces a withdrawal at the largest
+  revision. Sent at any lower revision, it's ignored, and is never why a batch is refused (proved.stet).
 
 **What the calls return**
 - `placement`, `placements` and a report give the episode, outcome and rule name that were chosen.
@@ -265,8 +268,8 @@ These hold for any table and any events.
   placements. It has every episode that was created, altered or dissolved, once and in the right
   list. It has nothing else.
 - So until you erase, billing for `created` and refunding `dissolved` leaves each episode paid for once
-  (proved.stet). Erasing reports nothing as dissolved. If a correction or a late event then starts an
-  erased episode again, it's in `created` a second time.
+  (proved.stet). Erasing reports nothing as dissolved. An erased episode's id is never created again, but
+  an old event with a new id can start an episode where it would have joined the erased one.
 - An explanation has, in order of precedence, what was tried before the choice, the choice, and all
   else that fitted. Each verdict is true, and so are the values, times and limits in it.
   It never leaves out an episode that a rule could have taken, and lists none twice for a rule.

@@ -70,6 +70,12 @@ pub type History {
     @stamps.get(entry.event.id) == :placed(entry.event.at, entry.event.sequence)
   }
   claim every id, stamp in @stamps { stamp is :withdrawn(_) or @has_id(id) }
+  // Erasing is for good, since no call displaces the withdrawal that it leaves.
+  claim every pub method {
+    every id: Text {
+      if (old self).is_gone_for_good(id) { @is_gone_for_good(id) }
+    }
+  }
 
 // A late event shifts the positions of others, so an event is found by its place in the order.
 type Stamp = placed(at: Moment, sequence: Int) | withdrawn(Revision)
@@ -363,6 +369,10 @@ pub spec fn History.record_named(self, id: Str) -> Record? {
   if @stamps.get(id) is some(:withdrawn(revision)) { return :withdrawal(id, revision) }
   position = try @timeline.entries.find_where(entry => entry.event.id == id)
   :event(@timeline.entries[position].event)
+}
+
+pub spec fn History.is_gone_for_good(self, id: Str) -> Bool {
+  @record_named(id) is some(:withdrawal(_, revision)) and revision == Int.max_value()
 }
 
 pub spec fn History.holds(self, event: Event) -> Bool {

@@ -2,8 +2,9 @@
 part of episodes
 
 // Erases each episode whose events are all before the cutoff, and that isn't open then. Returns
-// their ids, in the order that they began. Each of their events leaves a withdrawal, one revision
-// above its own. What's kept stays as it was, so an episode that a kept one depends on is kept too.
+// their ids, in the order that they began. Each of their events leaves a withdrawal at the largest
+// revision, which no record can displace. What's kept stays as it was, so an episode that a kept
+// one depends on is kept too.
 pub fn History.erase(edit self, cutoff: Moment) -> List<Text> {
   spec before = old self
 
@@ -22,10 +23,15 @@ pub fn History.erase(edit self, cutoff: Moment) -> List<Text> {
     if grouping.episode_at(before.timeline, position) is some(episode) and result.has(episode) {
       @record_named(entry.event.id) is some(:withdrawal(id, revision))
         and id == entry.event.id
-        and revision == entry.event.revision + 1
+        and revision == Int.max_value()
     } else {
       identical(@record_named(entry.event.id), :event(entry.event))
     }
+  }
+
+  // Each withdrawal is above its event, so a resend is stale and not a conflict.
+  claim every entry in before.timeline.entries {
+    @has_id(entry.event.id) or entry.event.revision < Int.max_value()
   }
 
   claim every id: Text {
@@ -61,7 +67,7 @@ pub fn History.erase(edit self, cutoff: Moment) -> List<Text> {
     } else {
       @record_named(entry.event.id) is some(:withdrawal(id, revision))
         and id == entry.event.id
-        and revision == entry.event.revision + 1
+        and revision == Int.max_value()
     }
   }
 
@@ -158,17 +164,12 @@ fn History.episodes_marked(self, marks: [Bool]) -> List<Text> {
 // A withdrawal for each event that doesn't stay, by id.
 fn History.withdrawals_for(self, stays: [Bool]) -> Map<Text, Record> {
   proved require stays.size == @size()
-  proved require every position, entry in @timeline.entries {
-    stays[position] or entry.event.revision < Int.max_value()
-  }
-
   claim every id, record in result { record.id() == id and @has_id(id) }
   claim every position, entry in @timeline.entries {
     if stays[position] {
       not result.has(entry.event.id)
     } else {
-      result.get(entry.event.id) is some(:withdrawal(_, revision))
-        and revision == entry.event.revision + 1
+      result.get(entry.event.id) is some(:withdrawal(_, revision)) and revision == Int.max_value()
     }
   }
 
@@ -177,7 +178,7 @@ fn History.withdrawals_for(self, stays: [Bool]) -> Map<Text, Record> {
   for position, entry in @timeline.entries {
     event = entry.event
     if not stays[position] {
-      withdrawals[event.id] = :withdrawal(event.id, event.revision + 1)
+      withdrawals[event.id] = :withdrawal(event.id, Int.max_value())
     }
   }
 

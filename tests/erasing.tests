@@ -1,4 +1,4 @@
-import episodes { BatchReport, Conflict, Event, History, Placement, Rule }
+import episodes { BatchReport, Conflict, Event, History, Placement, Record, Rule }
 import ./repairs { claims, day, pump, repair, repeat_rule }
 
 const largest = 9_223_372_036_854_775_807
@@ -23,7 +23,8 @@ test "an episode that's over leaves only withdrawals" {
   }
 
   expect history.open_at(on_day(30)).is_empty()
-  expect history.records() == [:withdrawal("r1", 1), :withdrawal("r2", 1), :event(pump("r3", 100))]
+  expect history.records()
+    == [:withdrawal("r1", largest), :withdrawal("r2", largest), :event(pump("r3", 100))]
   expect history.placement("r3") == starts("r3")
   expect history.episode("r3")?.open_until == on_day(130)
   expect not "{try history.explain("r3")}".contains("r1")
@@ -37,7 +38,7 @@ test "an episode is kept through the last instant of its window, and is erased o
 
   expect history.erase(on_day(131)) == ["r1", "r3"] and history.size() == 0
   expect history.erase(on_day(131)).is_empty()
-  expect history.records() == [:withdrawal("r1", 1), :withdrawal("r2", 1), :withdrawal("r3", 1)]
+  expect history.records() == ["r1", "r2", "r3"].map(id => Record.withdrawal(id, largest))
 }
 
 test "an episode that isn't over is kept whole, however old its first event is" {
@@ -48,16 +49,15 @@ test "an episode that isn't over is kept whole, however old its first event is" 
   expect episode.events == ["r1", "r2", "r3"] and episode.open_until == on_day(80)
 }
 
-test "only a revision above its withdrawal restores an erased event" {
+test "resending an erased event changes nothing" {
   var history = two_claims()
   _ = history.erase(on_day(56))
   saved = history.records()
   expect history.add(pump("r2", 25)) is none
   expect history.apply([:event(pump("r1", 0)), :event(pump("r2", 25))]) == BatchReport {}
-  expect history.apply([:event(pump("r2", 25, 1))]) fails Conflict { id: "r2" }
+  expect history.apply([:event(pump("r2", 25, each(1, 2, largest - 1)))]) == BatchReport {}
+  expect history.apply([:withdrawal("r2", largest)]) == BatchReport {}
   expect history.records() == saved
-  expect history.apply([:event(pump("r2", 25, 2))])
-    == BatchReport { added: [starts("r2")], created: ["r2"] }
 }
 
 test "a correction of an erased event doesn't hold up the rest of its batch" {
@@ -105,11 +105,12 @@ test "an episode that's reopened after the cutoff is kept, but an erased one can
   expect history.add(pump("r3", 100))?.placement == starts("r3")
 }
 
-test "a withdrawal is one revision above its event, and those that stand are left alone" {
+test "a withdrawal is at the largest revision whatever its event had, and those that stand are left alone" {
   var history = claims([repeat_rule()], [pump("r1", 0, 4), pump("r3", 100)])
   _ = history.apply([:withdrawal("r2", 2)])
   expect history.erase(on_day(31)) == ["r1"]
-  expect history.records() == [:withdrawal("r1", 5), :withdrawal("r2", 2), :event(pump("r3", 100))]
+  expect history.records()
+    == [:withdrawal("r1", largest), :withdrawal("r2", 2), :event(pump("r3", 100))]
 }
 
 test "the cutoff isn't remembered" {
@@ -126,13 +127,12 @@ test "an episode that an event closed is over just after that event" {
 }
 
 test "an event with the largest revision can't be withdrawn, so its episode is kept" {
-  last = Int.max_value()
   var history =
-    claims([repeat_rule()], [pump("r1", 0), pump("r2", 25, last), pump("r3", 100, last - 1)])
+    claims([repeat_rule()], [pump("r1", 0), pump("r2", 25, largest), pump("r3", 100, largest - 1)])
 
   expect history.erase(on_day(200)) == ["r3"]
   expect history.records()
-    == [:event(pump("r1", 0)), :event(pump("r2", 25, last)), :withdrawal("r3", last)]
+    == [:event(pump("r1", 0)), :event(pump("r2", 25, largest)), :withdrawal("r3", largest)]
 }
 
 fn swap_rule() -> Rule {
@@ -230,7 +230,7 @@ test "twenty years of repairs that each need the one before are all listed as he
 }
 
 test "an episode that has an event at the largest revision is listed as held back" {
-  var history = claims([repeat_rule()], [pump("r1", 0, Int.max_value()), repair("b1", 5, "belt")])
+  var history = claims([repeat_rule()], [pump("r1", 0, largest), repair("b1", 5, "belt")])
   expect history.held_back(on_day(56)) == ["r1"]
   expect history.erase(on_day(56)) == ["b1"]
 }

@@ -177,7 +177,7 @@ test "erasing takes what the model says, changes nothing that's kept, and outlas
       expect history.erase(cutoff).is_empty() and history.apply(before.records()) == BatchReport {}
 
       for id in expected.flat_map(episode => episode.events) {
-        sent.push(:withdrawal(id, (try before.event(id)).revision + 1))
+        sent.push(:withdrawal(id, Int.max_value()))
       }
 
       expect_only_standing_count(world, history, sent)

@@ -62,7 +62,10 @@ Saved is Json
 test "a history is restored from its records, by way of JSON" {
   var history = chain(), restored = claims([repeat_rule()], [])
   _ = history.apply([:withdrawal("r2", 1), :event(pump("r3", 20, 2))])
+  _ = history.apply([:event(pump("r0", -50))])
+  expect history.erase(Moment.epoch()) == ["r0"]
   text = json.encode(Saved { records: history.records() })
+  expect text.contains(`["r0",9223372036854775807]`)
   _ = restored.apply(json.decode<Saved>(text).records)
   expect restored.records() == history.records() and restored.episodes() == history.episodes()
 }

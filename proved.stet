@@ -1,5 +1,6 @@
 // Laws that take several calls to state. This file is only here for its proofs.
 import ./core/erasing { is_over }
+import ./core/grouping { placement_at }
 import ./core/records { is_stale, stands }
 import ./core/timeline { Entry, Timeline }
 import ./episodes { Change, Event, History, Record, Rules }
@@ -22,6 +23,20 @@ pub fn late_equals_punctual(rules: Rules, events: List<Event>, late: Event) -> B
 
   proof arrival_is_ignored(history, whole)
   history.episodes() == whole.episodes() and history.placements() == whole.placements()
+}
+
+// Tables that differ only in the order of each rule's conditions give the same placements.
+pub proof fn conditions_may_be_reordered(a: History, b: History) {
+  require timeline.are_reordered(a.timeline.rules, b.timeline.rules)
+  require every event: Event { a.holds(event) == b.holds(event) }
+  claim every position: Int {
+    placement_at(a.timeline, position) == placement_at(b.timeline, position)
+  }
+
+  spec a_events = a.timeline.entries.map(entry => entry.event)
+  spec b_events = b.timeline.entries.map(entry => entry.event)
+  same_members_sorted(a_events, b_events, (x, y) => x.is_before(y))
+  timeline.order_of_conditions_is_ignored(a.timeline, b.timeline, a.size())
 }
 
 // A caller that follows the reports has every event where the history has it, and only ever undoes

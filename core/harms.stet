@@ -43,6 +43,40 @@ pub proof fn conditions_are_met(line: Timeline, first: Size, latest: Size, joini
   heads_are_last(line, joining)
 }
 
+// The order of a rule's conditions never changes what's made of an event.
+pub proof fn order_of_conditions_is_ignored(a: Timeline, b: Timeline, count: Size) {
+  require are_reordered(a.rules, b.rules), count <= a.entries.size, a.entries.size == b.entries.size
+  require every i in 0..a.entries.size { identical(a.entries[i].event, b.entries[i].event) }
+  claim identical(a.entries[..count], b.entries[..count])
+  decreases count
+
+  if count > 0 {
+    order_of_conditions_is_ignored(a, b, count - 1)
+    spec past = a.entries[..count - 1]
+    spec (x, y) = (a.entries[count - 1], b.entries[count - 1])
+    prove is_placed(a.rules, past, x) and is_placed(b.rules, past, y)
+    prove every index: Int {
+      every head: Size? {
+        fits(a.rules, past, index, head, x.event) == fits(b.rules, past, index, head, x.event)
+      }
+    }
+
+    prove x.choice == y.choice
+  }
+}
+
+// The two tables differ at most in the order of each rule's conditions.
+pub spec fn are_reordered(a: Rules, b: Rules) -> Bool {
+  a.default_window == b.default_window
+    and a.list.value.size == b.list.value.size
+    and every index, rule in a.list.value {
+      other = b.list.value[index]
+      identical(rule, Rule { ..other, when: rule.when })
+        and (every condition in rule.when { other.when.has(condition) })
+        and every condition in other.when { rule.when.has(condition) }
+    }
+}
+
 // Once an episode has been replaced, no event joins it.
 pub proof fn replaced_stays_ended(line: Timeline, replacing: Size, later: Size) {
   require replacing <= later < line.entries.size

@@ -6,7 +6,7 @@ part harms, terms
 
 import ./conditions { Compared }
 import ./events { Event }
-import ./rules { Rules }
+import ./rules { Rule, Rules }
 import ./standing { Obstacle, Standing }
 
 // The rule that applied, and the head of the episode that it applied to, if it needed one.

@@ -1,6 +1,6 @@
-// A call's cost goes by the episodes that are in play, and not by the history's length. Each of
-// these tests would run far past a test's limit if a call cost as much as the events before it.
-import episodes { Action, BatchReport, Event, History, Record, Rule, Rules }
+// A call's cost goes by the episodes that are in play, and not by the history's length or that of
+// a rule's lists. Each of these tests would run far past a test's limit if it went by either.
+import episodes { Action, BatchReport, Condition, Event, Field, History, Record, Rule, Rules }
 import ./repairs { claims, day, pump, repair, repeat_rule }
 import ./worlds { World }
 
@@ -122,4 +122,41 @@ test "with any table, no lookup costs more as the history grows" {
     expect history.event(event.id) == event and history.open_at(event.at).size <= 4
     expect history.episode("e0")?.events.size == 1
   }
+}
+
+// Values that no event has.
+fn unused_values() -> List<Text> { List.filled_by(100_000, n => "unused {n}") }
+
+test "with any table, longer lists cost no more to group by" {
+  unused = unused_values()
+  for seed in 0..20 {
+    world = World.long(seed, size: 5000)
+    var padded = copy world
+    for edit rule in padded.list {
+      for edit condition in rule.when {
+        if edit condition is :one_of(_, values) | :none_of(_, values) { values = unused + values }
+      }
+    }
+
+    expect History.of(padded.rules(), world.events).placements()
+      == History.of(world.rules(), world.events).placements()
+  }
+}
+
+test "a long list that's met, on any field, costs no more to group, explain or erase by" {
+  field: Field = each(:new_kind, :first_kind, :latest_kind, :new("a"), :first("a"), :latest("a"))
+  listed: Condition = if each(true, false) {
+    :one_of(field, unused_values() + ["a"])
+  } else {
+    :none_of(field, unused_values())
+  }
+
+  // Each event starts an episode by looking at the one before, which the first rule just misses.
+  missed = Rule { name: "missed", action: :continues(:keeps), when: [listed, :beyond(day, :first)] }
+  beside = Rule { name: "beside", action: :starts(1m), when: [listed, :within(1m, :first)] }
+  events =
+    List.filled_by(10_000, n => Event.new("e{n}", Moment.epoch() + 1m * n, "a", [("a", "a")]))
+  var history = History.of(Rules.new([missed, beside], 1m), events)
+  for event in events[1..] { expect history.explain(event.id)?.placement.rule == "beside" }
+  expect history.erase(events[events.size - 1].at).is_empty()
 }

@@ -1,4 +1,4 @@
-import episodes { Check, History, Verdict }
+import episodes { Check, Condition, History, Rule, Rules, Verdict }
 import ./tickets { hour, message, ticket_rules }
 import ./worlds { World }
 
@@ -17,6 +17,22 @@ test "each reason comes with the facts behind it" {
   expect verdicts("come back", [0, 1, 2, 3, 4]) == [:still_open(hour(13))]
   expect verdicts("come back", [0, 35]) == [:closed_too_long(ago: 25h, limit: 24h)]
   expect verdicts("come back", [0, 11, 22]) == [:used_up(1)]
+}
+
+test "the first condition that fails is given, in the rule's order, with its list as it was given" {
+  listed: Condition = :one_of(:first("topic"), ["bill", "abuse", "bill"])
+  same: Condition = :same(:new("topic"), :first("topic"))
+  is_list_first = each(true, false)
+  when: List<Condition> = if is_list_first { [listed, same] } else { [same, listed] }
+  rules = Rules.new([Rule { name: "rule", action: :continues(:keeps), when }], 10h)
+  history = History.of(rules, [message("a", 0, "mail"), message("b", 1, "mail", topic: "bill")])
+  expected: Verdict = if is_list_first {
+    :unmet(listed, :value("login"))
+  } else {
+    :unmet(same, :values("bill", "login"))
+  }
+
+  expect (try history.explain("b")).checks.map(check => check.verdict) == [expected]
 }
 
 test "episodes are tried from the most recent, as they stood when the event happened" {

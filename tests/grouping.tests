@@ -91,6 +91,16 @@ fn is_valid(rule: Rule) -> Bool {
   true
 }
 
+test "the order of a rule's conditions never changes a placement" {
+  for seed in 0..2000 {
+    world = World.new(seed)
+    var swapped = copy world
+    for edit rule in swapped.list { rule.when.reverse() }
+    expect (seed, History.of(swapped.rules(), world.events).placements())
+      == (seed, History.of(world.rules(), world.events).placements())
+  }
+}
+
 test "an episode is found by its id, and by no other event's" {
   for seed in 0..500 {
     world = World.new(seed)

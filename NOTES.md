@@ -30,6 +30,7 @@ None.
     versions left on erasing.
 15. Each episode that's over is either erased or listed by `held_back`, never both, and no other episode is
     either. The list is the same before and after erasing at that cutoff.
+16. The order of a rule's conditions never changes a placement.
 
 ## Other rules
 - A replaced episode keeps its events, and never takes another. The new one names it.

@@ -81,7 +81,8 @@ it. Its id is that of its first event.
 | `:replaces(closed_within, open_for)` | An open one, or one that closed that recently. With `none`, an open one | Starts an episode in its place. The old one keeps its events, and takes no more |
 | `:starts(open_for)` | Nothing, or an open episode if a condition looks at one | Starts an episode, and leaves the others alone |
 
-Every condition in `when` has to hold. A field is a kind (`:new_kind`, `:first_kind`, `:latest_kind`)
+Every condition in `when` has to hold. Their order never changes a placement, and only decides which
+one an explanation gives when several fail. A field is a kind (`:new_kind`, `:first_kind`, `:latest_kind`)
 or an attribute (`:new("part")`, `:first("part")`, `:latest("part")`) of the new event, or of the
 episode's first or latest one. Values are text, and are compared exactly. No condition holds of a
 missing attribute, not even `:none_of` or `:different`. An empty attribute is a value, so two repairs
@@ -212,6 +213,10 @@ A batch of 100,000 records in any order takes about 0.1 s with a few episodes in
 the newest event takes about 2 µs. With a thousand in play they take 2 s and 30 µs. A batch that leaves
 100,000 episodes open at once takes about two minutes.
 
+A list in a condition costs about the same to try however long it is. In bench/covered_parts.stet, a batch
+of 100,000 with about 720 episodes in play takes 1 to 2 s, wherever its rule has a list of 5,000 parts. But an
+explanation holds a copy of the list for each episode that fails it, which for those sizes takes 50 ms.
+
 Erasing looks at every event, even if it erases none, and replays those that are kept after the first
 that goes. Erasing half of 100,000 takes under 0.1 s with a few episodes in play. `held_back` looks at
 every event too, and replays none.
@@ -230,6 +235,7 @@ These hold for any table and any events.
   That includes an event that starts or replaces an episode.
 - No event joins an episode against its rule's conditions, past its count limits, or once it has
   been replaced. That goes by the events that the episode really has.
+- The order of a rule's conditions never changes a placement (proved.stet).
 - Adding a late event gives the same episodes and placements as `History.of` with the whole history.
   In fact, any two histories with the same rules and events are grouped alike (proved.stet).
 - `add` keeps every event and adds just the new one. It fails exactly when the id has a record and the
@@ -293,7 +299,7 @@ These are only tested too:
   nothing, and that `held_back` gives the same list after erasing
 - `Event.new` and `Change.is_move`
 - how soon an episode that no rule can take drops out of play, after which only a near miss is listed
-- that lookups, slightly late events and small batches of recent ones stay cheap in a long history.
-  The times under Cost are only measured.
+- that lookups, slightly late events and small batches of recent ones stay cheap in a long history, and that
+  long lists do. The times under Cost are only measured.
 
 The order of the ids within `created`, `altered` and `dissolved` isn't promised.

@@ -40,16 +40,39 @@ pub fn Compared.time_since(self, anchor: Anchor) -> Duration {
   }
 }
 
-pub fn Compared.meets(self, condition: Condition) -> Bool {
-  claim result == condition.holds_of(@new, @first, @latest)
+// A condition that's ready to be tried. It's tried on every episode in play, so its list is kept as
+// a set too, and a long one costs no more than a short one.
+pub type Matcher { pub readonly condition: Condition, listed: Set<Text> }
+  claim if @condition is :one_of(_, values) | :none_of(_, values) {
+    (every value in values { @listed.has(value) }) and every value in @listed { values.has(value) }
+  }
 
-  match condition {
-    :one_of(field, values) => @value(field) is some(value) and values.any(each => each == value)
-    :none_of(field, values) => @value(field) is some(value) and values.all(each => each != value)
-    :same(a, b) => @value(a) is some(left) and @value(b) is some(right) and left == right
-    :different(a, b) => @value(a) is some(left) and @value(b) is some(right) and left != right
-    :within(limit, anchor) => @time_since(anchor) <= limit
-    :beyond(limit, anchor) => @time_since(anchor) > limit
+pub Matcher is Equal
+
+pub fn Matcher.new(take condition: Condition) -> Matcher {
+  claim identical(result.condition, old condition)
+
+  listed = if condition is :one_of(_, values) | :none_of(_, values) {
+    Set.of(values)
+  } else {
+    Set<Text>()
+  }
+
+  Matcher { condition, listed }
+}
+
+pub fn Matcher.matches(self, compared: Compared) -> Bool {
+  claim result == @condition.holds_of(compared.new, compared.first, compared.latest)
+
+  match @condition {
+    :one_of(field, _) => compared.value(field) is some(value) and @listed.has(value)
+    :none_of(field, _) => compared.value(field) is some(value) and not @listed.has(value)
+    :same(a, b) =>
+      compared.value(a) is some(left) and compared.value(b) is some(right) and left == right
+    :different(a, b) =>
+      compared.value(a) is some(left) and compared.value(b) is some(right) and left != right
+    :within(limit, anchor) => compared.time_since(anchor) <= limit
+    :beyond(limit, anchor) => compared.time_since(anchor) > limit
   }
 }
 

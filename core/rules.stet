@@ -1,5 +1,5 @@
 // The user's table of rules, and the mistakes that it's refused for.
-import ./conditions { Compared, Condition }
+import ./conditions { Compared, Condition, Matcher }
 import ./escaping { quoted }
 import ./events { Event }
 
@@ -40,9 +40,18 @@ pub type Rules {
   pub readonly default_window: Duration,
   // No rule can take an episode that closed longer ago than this.
   pub readonly longest_grace: Duration,
+  // For each rule, its conditions in their order.
+  internal readonly matchers: Frozen<List<List<Matcher>>>,
 }
   claim 0s <= @default_window and 0s <= @longest_grace
   claim every rule in @list.value { rule.is_bounded_by(@longest_grace) }
+  claim @matchers.size == @list.size and every index, rule in @list.value {
+    @matchers.value[index].size == rule.when.size and every n, condition in rule.when {
+      identical(@matchers.value[index][n].condition, condition)
+    }
+  }
+
+pub Rules is Equal
 
 pub type InvalidRules =
   | repeated_name(Text)  // An explanation couldn't say which of the two it meant.
@@ -94,7 +103,32 @@ pub fn Rules.new(take list: List<Rule>, default_window: Duration) -> Rules fails
     longest_grace = max(longest_grace, rule.action.closed_within() else 0s)
   }
 
-  Rules { list: Frozen.of(list), default_window, longest_grace }
+  matchers = list.map(rule => rule.when.map(condition => Matcher.new(condition)))
+  Rules { list: Frozen.of(list), default_window, longest_grace, matchers: Frozen.of(matchers) }
+}
+
+// The position of a rule's first condition that isn't met, or none if they all are.
+internal fn Rules.first_unmet(self, index: Size, compared: Compared) -> Size? {
+  require index < @list.size
+  claim result == @list.value[index].when.find_where(
+    condition => not condition.holds_of(compared.new, compared.first, compared.latest)
+  )
+
+  @matchers.value[index].find_where(matcher => not matcher.matches(compared))
+}
+
+// The same, out of those conditions that look at no episode.
+internal fn Rules.unsuited_by(self, index: Size, event: Event) -> Size? {
+  require index < @list.size
+  claim result == @list.value[index].when.find_where(
+    condition => not condition.names_episode() and not condition.holds_of(event, event, event)
+  )
+  claim (result is none) == @list.value[index].suits(event)
+
+  alone = Compared { new: event, first: event, latest: event }
+  @matchers.value[index].find_where(
+    matcher => not matcher.condition.needs_episode() and not matcher.matches(alone)
+  )
 }
 
 // It has no negative duration, and has count limits only if it joins episodes.
@@ -124,18 +158,10 @@ fn Rule.has_negative_duration(self) -> Bool {
 }
 
 // Whether the event meets those of the rule's conditions that look at no episode.
-pub fn Rule.suits(self, event: Event) -> Bool {
-  claim result == every condition in @when {
+pub spec fn Rule.suits(self, event: Event) -> Bool {
+  every condition in @when {
     condition.names_episode() or condition.holds_of(event, event, event)
   }
-
-  @unsuited_by(event) is none
-}
-
-// The position of the first such condition that the event doesn't meet.
-pub fn Rule.unsuited_by(self, event: Event) -> Size? {
-  alone = Compared { new: event, first: event, latest: event }
-  @when.find_where(condition => not condition.needs_episode() and not alone.meets(condition))
 }
 
 // Whether the rule applies only by way of some episode. One that starts an episode needn't.

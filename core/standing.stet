@@ -1,6 +1,6 @@
 // What one rule makes of one episode: whether it can take it, and what's left if it does.
 import ./conditions { Compared }
-import ./rules { Rule }
+import ./rules { Rule, Rules }
 
 // All that the rules need to know of an episode, as it stood after one of its events.
 pub data Standing {
@@ -33,13 +33,13 @@ pub fn Standing.is_open_at(self, at: Moment) -> Bool { not @was_closed and at <=
 pub fn Standing.uses_of(self, rule_index: Size) -> Size { @uses.get(rule_index) else 0 }
 
 // Returns the first thing that keeps the rule from taking this episode, or none if it can.
-pub fn Standing.obstacle(self, rule: Rule, rule_index: Size, compared: Compared) -> Obstacle? {
-  claim (result is none) == @admits(rule, rule_index, compared)
+pub fn Standing.obstacle(self, rules: Rules, rule_index: Size, compared: Compared) -> Obstacle? {
+  require rule_index < rules.list.size
+  claim (result is none) == @admits(rules.list.value[rule_index], rule_index, compared)
 
-  if rule.when.find_where(condition => not compared.meets(condition)) is some(index) {
-    return :unmet(index)
-  }
+  if rules.first_unmet(rule_index, compared) is some(index) { return :unmet(index) }
 
+  rule = rules.list.value[rule_index]
   if @is_open_at(compared.new.at) {
     if rule.action is :reopens(_, _) { return :still_open }
   } else {

@@ -10,7 +10,7 @@ fn rule_that(action: Action) -> Rule { Rule { name: "rule", action } }
 fn Standing.obstacle_at(self, at: Moment, rule: Rule) -> Obstacle? {
   earlier = Event.new("a", Moment.epoch(), "bus")
   new = Event.new("b", at, "rail")
-  @obstacle(rule, 0, Compared { new, first: earlier, latest: earlier })
+  @obstacle(Rules.new([rule], 0s), 0, Compared { new, first: earlier, latest: earlier })
 }
 
 test "an episode can be continued through the last instant of its window" {

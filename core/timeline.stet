@@ -257,7 +257,7 @@ fn choose(rules: Rules, entries: [Entry], heads: [Size], event: Event) -> Choice
       every head: Size? { not fits(rules, entries, earlier, head, event) }
     }
 
-    if not rule.suits(event) { continue }
+    if rules.unsuited_by(index, event) is not none { continue }
     if not rule.needs_episode() { return Choice { rule: index, head: none } }
     for at, head in reverse heads {
       invariant every i in at..heads.size { not fits(rules, entries, index, heads[i], event) }
@@ -273,7 +273,7 @@ fn choose(rules: Rules, entries: [Entry], heads: [Size], event: Event) -> Choice
 
 // Why a rule can't give the event to the episode with this head, or none if it can.
 pub fn obstacle(rules: Rules, entries: [Entry], rule: Size, head: Size, event: Event) -> Obstacle? {
-  entries[head].standing.obstacle(rules.list.value[rule], rule, compared(entries, head, event))
+  entries[head].standing.obstacle(rules, rule, compared(entries, head, event))
 }
 
 pub fn compared(entries: [Entry], head: Size, event: Event) -> Compared {

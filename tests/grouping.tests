@@ -47,6 +47,10 @@ test "an event is found by its id" {
   expect history.placement("z") is none and history.event("z") is none
 }
 
+test "a caller can compare tables" {
+  expect ticket_rules() == ticket_rules() and ticket_rules() != Rules.new([], 0s)
+}
+
 test "an empty history has no episodes" {
   expect History.of(ticket_rules(), []).episodes().is_empty()
 }

@@ -1,9 +1,10 @@
 // Laws that take several calls to state. This file is only here for its proofs.
+import json
 import ./core/erasing { is_over }
 import ./core/grouping { placement_at }
 import ./core/records { is_stale, stands }
 import ./core/timeline { Entry, Timeline }
-import ./episodes { Change, Event, History, Record, Rules }
+import ./episodes { BatchReport, Change, Episode, Event, History, Placement, Record, Report, Rules }
 
 // Adding an event late gives the same grouping as starting again with the whole history.
 pub fn late_equals_punctual(rules: Rules, events: List<Event>, late: Event) -> Bool {
@@ -231,6 +232,27 @@ pub fn the_erased_are_ignored(
   if history.add(event) is not none { return false }
   _ = history.apply(batch) catch conflict { return conflict.id != event.id }
   true
+}
+
+// Whatever a caller saves or bills from reads back from its JSON as it was.
+pub fn json_reads_back(
+  records: List<Record>,
+  placements: List<Placement>,
+  listed: List<Episode>,
+  report: Report,
+  batch_report: BatchReport,
+  event: Event,
+  change: Change,
+) -> Bool {
+  claim result
+
+  json.try_decode<List<Record>>(json.encode(records)) == records
+    and json.try_decode<List<Placement>>(json.encode(placements)) == placements
+    and json.try_decode<List<Episode>>(json.encode(listed)) == listed
+    and json.try_decode<Report>(json.encode(report)) == report
+    and json.try_decode<BatchReport>(json.encode(batch_report)) == batch_report
+    and json.try_decode<Event>(json.encode(event)) == event
+    and json.try_decode<Change>(json.encode(change)) == change
 }
 
 // The events that a history groups, counts and explains are just those that stand.

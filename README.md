@@ -60,6 +60,15 @@ A History is one subject's, so keep one for each card or machine, as demo/main.s
 
 To save a history, save `history.records()`. To restore it, `apply` that list to a `History.new` with
 the same table. Its events alone aren't enough, since a resend could then bring back a withdrawn one.
+Restoring reports every episode as created, so don't bill from that report.
+
+Records, placements, episodes, a `Report` and a `BatchReport` can be written as JSON directly, and read
+back equal. So can the events and changes in them. Rules and explanations can't be written as JSON.
+```stet
+text = json.encode(history.records())  // This needs `import json`.
+var restored = History.new(rules)
+_ = restored.apply(json.decode<List<Record>>(text))
+```
 
 ## Rules
 Events are taken in order of time, then `sequence`, then id. Each goes by the first rule that fits.
@@ -148,7 +157,7 @@ The lists of events are in time order, `withdrawn` as the history was and the ot
 batch that changes only revisions gives an empty report.
 
 In a program that was written before revisions, a pattern that lists every field of an `Event` now needs
-`..`, and a whole `Event` prints and encodes with its `revision`. Saved events read back with revision 0.
+`..`, and a whole `Event` encodes with its `revision`. Saved events read back with revision 0.
 
 ## Erasing
 An episode is *over* if all its events are before the cutoff, and it isn't open at the cutoff. `erase`
@@ -282,6 +291,7 @@ These hold for any table and any events.
 - It names the near miss of each rule that it tries on episodes, up to and including the chosen one,
   within the limit of 100 events. Any other episode that it lists was in play as of the previous event,
   however long ago that was. `omits_episodes` is true just when some episode was out of play by then.
+- Records, placements, episodes and both kinds of report read back equal from their JSON (proved.stet).
 - `Rules.new`, `History.of`, `add`, `apply`, `erase` and the lookups never panic, unless memory runs out.
 
 **Where the proofs stop**
@@ -294,7 +304,7 @@ on thousands of random tables and histories.
 These are only tested too:
 - the English that placements, explanations and failures print as, with its escapes and its lines
 - which reason a refused table is given, and which id a `Conflict` from `add` or `History.of` names
-- that revisions play no part in any rule, and that records read back from JSON
+- that revisions play no part in any rule, and that records which earlier versions saved still read
 - which episode erasing keeps when a `:starts` rule fitted several, that the same cutoff again erases
   nothing, and that `held_back` gives the same list after erasing
 - `Event.new` and `Change.is_move`

@@ -1,9 +1,11 @@
 // Events, and the one order that they're processed in.
 
+import json { Json }
+
 pub type Revision = Int where it >= 0
 
 // Something that happened to a subject. No two events of a subject share an id.
-pub data Event {
+pub data Event is Json {
   id: Text,
   at: Moment,
   kind: Text,

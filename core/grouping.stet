@@ -1,6 +1,7 @@
 // A timeline as its user sees it: episodes and placements, which name events by their ids.
 part listing
 
+import json { Json }
 import ./escaping { escaped, quoted }
 import ./timeline {
   Entry, Timeline, first_begins, heads_are_last, is_head, one_step, placed_as_chosen,
@@ -9,7 +10,7 @@ import ./timeline {
 pub type Outcome = started | continued | reopened | replaced(episode: Text)
 
 // Where an event went, and by which rule.
-pub data Placement {
+pub data Placement is Json {
   event: Text,
   episode: Text,
   outcome: Outcome,
@@ -36,7 +37,7 @@ pub type Ending =
   | closed  // Its latest event closed it.
   | replaced(by: Text)
 
-pub data Episode {
+pub data Episode is Json {
   // The id of its first event, so that an episode's name doesn't depend on the order of arrival.
   id: Text,
   // The ids of its events, in time order.

@@ -1,8 +1,11 @@
 // What a feed says about an id, and which of the things that it has said stands.
+import json { Json }
 import ./escaping { quoted }
 import ./events { Event, Revision }
 
 pub type Record = event(Event) | withdrawal(id: Text, revision: Revision)
+
+pub Record is Json
 
 pub fn Record.id(self) -> Str {
   from self

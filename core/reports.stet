@@ -1,6 +1,7 @@
 // What an event or a batch changed, found by comparing the end of the timeline before and after.
 part batch_differences, differences
 
+import json { Json }
 import ./events { Event }
 import ./grouping {
   Episode, Placement, episode_named, episode_within, is_touched, placement_at, placement_named,
@@ -8,12 +9,12 @@ import ./grouping {
 import ./timeline { Timeline, placed_as_chosen }
 
 // An event that was already there, and is now placed differently.
-pub data Change { before: Placement, after: Placement }
+pub data Change is Json { before: Placement, after: Placement }
 
 // Whether it's in another episode. If not, just its outcome or its rule changed.
 pub fn Change.is_move(self) -> Bool { @before.episode != @after.episode }
 
-pub data Report {
+pub data Report is Json {
   // Where the new event went.
   placement: Placement,
   // In time order. This is empty unless the new event was late.
@@ -29,7 +30,7 @@ pub data Report {
 
 // The difference between a history before a batch and after it. `withdrawn` is in time order as the
 // history was, and the other lists of events as it is now.
-pub data BatchReport {
+pub data BatchReport is Json {
   // Where each event that's new or restored went.
   added: List<Placement> = [],
   // Where each event that's gone used to be.

@@ -83,3 +83,10 @@ test "an event that was saved without a revision has revision 0" {
   expect bytes.try_decode<SavedEvents>(try codec.from_hex(hex))?.events
     == [pump("r1", 0), pump("r1", 0)]
 }
+
+test "records that were saved inside a caller's own type still read, and so does the list alone" {
+  list = `[{"event":{"id":"r1","at":"1970-01-01T00:00:00.000Z","kind":"repair","attributes":{"part":"pump"},"sequence":0,"revision":0}},{"withdrawal":["r2",1]}]`
+  records: List<Record> = [:event(pump("r1", 0)), :withdrawal("r2", 1)]
+  expect json.decode<Saved>("\{\"records\":{list}}").records == records
+  expect json.decode<List<Record>>(list) == records and json.encode(records) == list
+}

@@ -195,8 +195,6 @@ proof fn placements_agree(before: Timeline, after: Timeline, stays: [Bool], was:
   require is_remainder(before, after, stays, was), i < was.size
   require are_unchanged(before, after, was, was.size)
   claim placement_at(after, i) == placement_at(before, was[i])
-
-  placed_as_chosen(after, i)
 }
 
 // An entry stays just if the first of its episode does.

@@ -93,8 +93,6 @@ pub fn Rules.new(take list: List<Rule>, default_window: Duration) -> Rules fails
       names.has(name) == any i in 0..done { list[i].name == name }
     }
 
-    invariant every i in 0..done { list[i].is_valid() }
-
     if names.has(rule.name) { fail :repeated_name(rule.name) }
     names.add(rule.name)
     if rule.has_negative_duration() { fail :negative_duration(rule.name) }

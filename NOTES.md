@@ -50,6 +50,8 @@ None.
   that closed it.
 - An explanation gives one reason for each rule and episode that don't fit. It leaves out episodes that
   were replaced. One that was out of every rule's reach by the previous event is listed only as a near miss.
+- If a condition on the new event alone fails, an explanation gives the first of those, once, and tries the
+  rule on no episode. That's so even if a condition on an episode comes before it in the rule.
 - `omits_episodes` and the closing line say that some episode was replaced or out of reach, even if each
   such episode is listed as a near miss.
 - A printed line ends at a line feed. Only quotes, backslashes and the characters below the space are

@@ -228,7 +228,8 @@ explanation holds a copy of the list for each episode that fails it, which for t
 
 Erasing looks at every event, even if it erases none, and replays those that are kept after the first
 that goes. Erasing half of 100,000 takes under 0.1 s with a few episodes in play. `held_back` looks at
-every event too, and replays none.
+every event too, and replays none. Both are slow if a `:starts` rule looks at very many episodes in play, and
+take about 6 s with 20,000 open at once.
 
 ## What's proved
 These hold for any table and any events.

@@ -184,8 +184,7 @@ pub fn over_is_erased_or_held_back(given: History, cutoff: Moment, id: Text) -> 
   prove (given.episode(id) is not none) == is_episode
   prove erased.has(id) == (is_episode and not history.has_id(id))
 
-  // Just the episodes that are gone were erased, and those that are left are listed if they're
-  // over.
+  // The episodes that weren't erased are listed just if they're over.
   prove listed.has(id) == (is_episode and history.has_id(id) and is_over(line, id, cutoff))
   proof_only(
     Int(erased.has(id)) + Int(listed.has(id))

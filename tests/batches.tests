@@ -1,13 +1,5 @@
-import episodes { BatchReport, Change, Conflict, Event, Placement, Record, Rule }
-import ./repairs { chain, claims, day, pump, repair, repeat_rule }
-
-fn starts(id: Str) -> Placement {
-  Placement { event: id, episode: id, outcome: :started, rule: none }
-}
-
-fn continues(id: Str, episode: Str) -> Placement {
-  Placement { event: id, episode, outcome: :continued, rule: "repeat" }
-}
+import episodes { BatchReport, Change, Conflict, Event, Placement, Record }
+import ./repairs { chain, claims, continues, on_day, pump, repeat_rule, starts, swap_on, swap_rule }
 
 test "a corrected date can bridge two episodes" {
   var history = claims([repeat_rule()], [pump("r1", 0), pump("r3", 50), pump("r2", 52)])
@@ -66,14 +58,8 @@ test "withdrawing an episode's first event dissolves it" {
 }
 
 test "withdrawing a replacement gives the old episode back" {
-  swap = Rule {
-    name: "swap",
-    action: :replaces(none, day * 30),
-    when: [:one_of(:new_kind, ["swap"])],
-  }
-
-  events: List<Event> = [pump("r1", 0), repair("s1", 5, "motor", "swap"), pump("r2", 10)]
-  var history = claims([swap, repeat_rule()], events)
+  events: List<Event> = [pump("r1", 0), swap_on("s1", 5), pump("r2", 10)]
+  var history = claims([swap_rule(), repeat_rule()], events)
   report = history.apply([:withdrawal("s1", 1)])
   expect BatchReport { ..report, dissolved: report.dissolved.sorted() } == BatchReport {
     withdrawn: [Placement { event: "s1", episode: "s1", outcome: :replaced("r1"), rule: "swap" }],
@@ -83,7 +69,7 @@ test "withdrawing a replacement gives the old episode back" {
   }
 
   episode = try history.episode("r1")
-  expect episode.ending == :lapses and episode.open_until == Moment.epoch() + day * 40
+  expect episode.ending == :lapses and episode.open_until == on_day(40)
 }
 
 test "a withdrawal that comes before its event is remembered, and saved" {

@@ -1,7 +1,7 @@
 // A call's cost goes by the episodes that are in play, and not by the history's length or that of
 // a rule's lists. Each of these tests would run far past a test's limit if it went by either.
 import episodes { Action, BatchReport, Condition, Event, Field, History, Record, Rule, Rules }
-import ./repairs { claims, day, pump, repair, repeat_rule }
+import ./repairs { claims, day, on_day, pump, repair, repeat_rule }
 import ./worlds { World }
 
 const month = 24h * 30
@@ -81,7 +81,7 @@ test "a long episode takes small batches, even if they resend its oldest events"
 
 test "half of a long history is erased" {
   var history = claims([repeat_rule()], List.filled_by(100_000, n => pump("r{n}", n * 31)))
-  expect history.erase(Moment.epoch() + day * 1_550_000) == List.filled_by(50_000, n => "r{n}")
+  expect history.erase(on_day(1_550_000)) == List.filled_by(50_000, n => "r{n}")
   expect history.size() == 50_000
 }
 
@@ -89,9 +89,9 @@ test "a long run of episodes that each need the one before is kept, and then era
   action = each(Action.replaces(none, day), Action.starts(day))
   rule = Rule { ..repeat_rule(), action }
   var history = History.of(Rules.new([rule], day), List.filled_by(100_000, n => pump("r{n}", n)))
-  expect history.held_back(Moment.epoch() + day * 100_000).size == 99_999
-  expect history.erase(Moment.epoch() + day * 100_000).is_empty()
-  expect history.erase(Moment.epoch() + day * 100_001).size == 100_000
+  expect history.held_back(on_day(100_000)).size == 99_999
+  expect history.erase(on_day(100_000)).is_empty()
+  expect history.erase(on_day(100_001)).size == 100_000
 }
 
 fn long_world() -> World { World.long(seed: each(0..4), size: 100_000) }

@@ -1,13 +1,9 @@
-import episodes { BatchReport, Conflict, Event, History, Placement, Record, Rule }
-import ./repairs { claims, day, pump, repair, repeat_rule }
+import episodes { BatchReport, Conflict, Event, History, Record, Rule }
+import ./repairs {
+  claims, continues, day, on_day, pump, repair, repeat_rule, starts, swap_on, swap_rule,
+}
 
 const largest = 9_223_372_036_854_775_807
-
-fn on_day(n: Int) -> Moment { Moment.epoch() + day * n }
-
-fn starts(id: Str) -> Placement {
-  Placement { event: id, episode: id, outcome: :started, rule: none }
-}
 
 fn two_claims() -> History {
   claims([repeat_rule()], [pump("r1", 0), pump("r2", 25), pump("r3", 100)])
@@ -63,9 +59,8 @@ test "resending an erased event changes nothing" {
 test "a correction of an erased event doesn't hold up the rest of its batch" {
   var history = two_claims()
   _ = history.erase(on_day(56))
-  r4 = Placement { event: "r4", episode: "r3", outcome: :continued, rule: "repeat" }
   expect history.apply([:event(pump("r2", 26, 1)), :event(pump("r4", 110))])
-    == BatchReport { added: [r4], altered: ["r3"] }
+    == BatchReport { added: [continues("r4", "r3")], altered: ["r3"] }
 }
 
 test "an erased claim isn't billed again when it's corrected, even after restoring" {
@@ -135,11 +130,10 @@ test "an event with the largest revision can't be withdrawn, so its episode is k
     == [:event(pump("r1", 0)), :event(pump("r2", 25, largest)), :withdrawal("r3", largest)]
 }
 
-fn swap_rule() -> Rule {
-  Rule { name: "swap", action: :replaces(day * 60, day * 10), when: [:one_of(:new_kind, ["swap"])] }
+// It also replaces an episode that closed up to 60 days ago, and its own lasts only 10.
+fn short_swap_rule() -> Rule {
+  Rule { ..swap_rule(), action: :replaces(day * 60, day * 10) }
 }
-
-fn swap_on(id: Str, n: Int) -> Event { repair(id, n, "motor", "swap") }
 
 test "replaced episodes are kept until the last of their replacements is over" {
   events: List<Event> = [
@@ -148,7 +142,7 @@ test "replaced episodes are kept until the last of their replacements is over" {
     swap_on("s1", 5),
     swap_on("s2", 70),
   ]
-  var history = claims([swap_rule()], events)
+  var history = claims([short_swap_rule()], events)
   before = history.episodes()
   expect history.erase(on_day(each(40, 70, 80))) == ["b1"] and history.episodes() == before[1..]
   expect history.placement("s2")?.outcome == :replaced("s1")
@@ -156,7 +150,7 @@ test "replaced episodes are kept until the last of their replacements is over" {
 }
 
 test "a replaced episode is over even if its window hasn't run out" {
-  var history = claims([swap_rule()], [pump("r1", 0), swap_on("s1", 5)])
+  var history = claims([short_swap_rule()], [pump("r1", 0), swap_on("s1", 5)])
   expect history.erase(on_day(16)) == ["r1", "s1"]
 }
 
@@ -194,7 +188,7 @@ test "of several that the rule fitted, only the oldest is kept" {
 test "an episode that's kept for a rule keeps its replacement, and so stays ended" {
   events: List<Event> = [pump("r1", 0), visit("v1", 1), swap_on("s1", 2), pump("r2", 25)]
   swap_pump = Rule {
-    ..swap_rule(),
+    ..short_swap_rule(),
     when: [:one_of(:new_kind, ["swap"]), :one_of(:first("part"), ["pump"])],
   }
 
@@ -205,9 +199,8 @@ test "an episode that's kept for a rule keeps its replacement, and so stays ende
 }
 
 test "replaced episodes are listed as held back, until the last of their replacements is over" {
-  swap_open = Rule { ..swap_rule(), action: :replaces(none, day * 30) }
   events: List<Event> = [pump("r1", 0), swap_on("s1", 20), swap_on("s2", 45)]
-  var history = claims([swap_open, repeat_rule()], events)
+  var history = claims([swap_rule(), repeat_rule()], events)
   expect history.held_back(on_day(60)) == ["r1", "s1"]
   expect history.erase(on_day(60)).is_empty()
   expect history.held_back(on_day(60)) == ["r1", "s1"]

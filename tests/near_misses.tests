@@ -1,6 +1,6 @@
 import episodes { Check, Event, Explanation, History, Rule }
 import random
-import ./repairs { claims, day, repair, repeat_rule }
+import ./repairs { claims, day, repair, repeat_rule, swap_on, swap_rule }
 import ./worlds { World }
 
 fn explain_last(take list: List<Rule>, events: [Event]) -> Explanation {
@@ -54,20 +54,14 @@ test "a near miss that's listed already brings in no other" {
 }
 
 test "a replaced episode is no near miss" {
-  swap = Rule {
-    name: "swap",
-    action: :replaces(none, day * 30),
-    when: [:one_of(:new_kind, ["swap"])],
-  }
-
   events = [
     repair("p1", 0, "pump"),
-    repair("s1", 5, "motor", kind: "swap"),
+    swap_on("s1", 5),
     repair("b1", 40, "belt"),
     repair("p2", 41, "pump"),
   ]
 
-  expect explain_last([swap, repeat_rule()], events).checks.map(check => "{check}") == [
+  expect explain_last([swap_rule(), repeat_rule()], events).checks.map(check => "{check}") == [
     `"swap": needs the kind to be "swap", but it's "repair"`,
     `"repeat" on b1: needs "part" to equal the first event's "part", but they're "pump" and "belt"`,
   ]

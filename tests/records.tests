@@ -2,7 +2,7 @@ import bytes { Bytes }
 import codec
 import episodes { Conflict, Event, History, Record }
 import json { Json }
-import ./repairs { chain, claims, day, pump, repeat_rule }
+import ./repairs { chain, claims, on_day, pump, repeat_rule }
 
 test "a withdrawn event is in no episode, count, event lookup or explanation" {
   var history = chain()
@@ -10,7 +10,7 @@ test "a withdrawn event is in no episode, count, event lookup or explanation" {
   expect history.size() == 2 and history.episodes().map(each => each.events) == [["r1"], ["r3"]]
   expect history.event("r2") is none and history.episode("r2") is none
   expect history.placement("r2") is none and history.explain("r2") is none
-  expect history.open_at(Moment.epoch() + day * 40).is_empty()
+  expect history.open_at(on_day(40)).is_empty()
   expect history.record("r2") == :withdrawal("r2", 1) and history.record("r4") is none
 }
 

@@ -2,6 +2,7 @@
 // a rule's lists. Each of these tests would run far past a test's limit if it went by either.
 import episodes { Action, BatchReport, Condition, Event, Field, History, Record, Rule, Rules }
 import ./repairs { claims, day, on_day, pump, repair, repeat_rule }
+import ./tickets { message, ticket_rules }
 import ./worlds { World }
 
 const month = 24h * 30
@@ -12,6 +13,16 @@ fn alarm_rules() -> Rules {
 }
 
 fn alarm(n: Int) -> Event { Event.new("a{n}", Moment.epoch() + 10s * n, "alarm") }
+
+test "a long history takes events that are a little late" {
+  var history = History.new(ticket_rules())
+  for n in 0..20_000 {
+    _ = history.add(message("b{n}", n * 100 + 1, "mail"))
+    expect history.add(message("a{n}", n * 100, "mail"))?.dissolved == ["b{n}"]
+  }
+
+  expect history.size() == 40_000 and history.episodes().size == 20_000
+}
 
 test "a long episode takes events that are a little late" {
   var history = History.new(alarm_rules())

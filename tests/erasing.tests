@@ -1,7 +1,11 @@
 import episodes { BatchReport, Conflict, Event, History, Record, Rule }
+import random
+import ./expected { expect_only_standing_count }
+import ./model
 import ./repairs {
   claims, continues, day, on_day, pump, repair, repeat_rule, starts, swap_on, swap_rule,
 }
+import ./worlds { World }
 
 const largest = 9_223_372_036_854_775_807
 
@@ -232,4 +236,95 @@ test "an episode that isn't over, or that erasing would take, isn't listed as he
   history = two_claims()
   expect history.held_back(on_day(each(55, 56))).is_empty()
   expect history.records() == two_claims().records()
+}
+
+fn expect_held_back(before: History, after: History, cutoff: Moment, expected: List<Text>) {
+  expect before.held_back(cutoff) == expected and after.held_back(cutoff) == expected
+}
+
+test "erasing takes what the model says, changes nothing that's kept, and outlasts a resend" {
+  var taken = 0, held_back = 0
+  for seed in 0..1500 {
+    world = World.new(seed)
+    var rng = random.new(seed), history = History.of(world.rules(), world.events)
+    var sent = world.events.map(event => Record.event(event))
+    for batch in world.feed(seed)[..3] {
+      events = model.standing_events(sent)
+      cutoff = (rng.choice(world.events)?.at else Moment.epoch()) + 1m * rng.below(9)
+      expected = model.erased(world.list, world.default_window, events, cutoff)
+      over = model.over(world.list, world.default_window, events, cutoff)
+
+      before = copy history
+      erased = history.erase(cutoff)
+      expect (seed, erased) == (seed, expected.map(episode => episode.id))
+      expect_held_back(before, history, cutoff, over.filter(id => not erased.has(id)))
+      expect history.placements() == before.placements().filter(was => not erased.has(was.episode))
+      expect history.episodes() == before.episodes().filter(was => not erased.has(was.id))
+      expect history.erase(cutoff).is_empty() and history.apply(before.records()) == BatchReport {}
+
+      for id in expected.flat_map(episode => episode.events) {
+        sent.push(:withdrawal(id, Int.max_value()))
+      }
+
+      expect_only_standing_count(world, history, sent)
+      taken += erased.size
+      held_back += over.size - erased.size
+      if model.conflict(sent + batch) is none {
+        _ = history.apply(batch)
+        sent += batch
+      }
+    }
+  }
+
+  expect taken > 5000 and held_back > 300
+}
+
+test "a feed that goes on after erasing is taken as if it never named the erased events" {
+  var ignored = 0
+  for seed in 0..400 {
+    world = World.new(seed)
+    var history = History.of(world.rules(), world.events)
+    _ = history.erase(Moment.epoch() + 1m * (seed % 80))
+    gone = world.events.map(event => event.id).filter(id => history.event(id) is none)
+
+    var spared = copy history
+    for batch in world.feed(seed) {
+      others = batch.filter(record => not gone.has(copy record.id()))
+      if model.conflict(spared.records() + others) is some(lowest) {
+        expect history.apply(batch) fails Conflict { id } and id == lowest
+      } else {
+        expect (seed, history.apply(batch)) == (seed, spared.apply(others))
+        ignored += batch.size - others.size
+      }
+
+      expect history.records() == spared.records()
+    }
+  }
+
+  expect ignored > 5000
+}
+
+test "erasing keeps as few episodes as the model does, when many rules look at one" {
+  var held_back = 0
+  for seed in 0..1500 {
+    var world = World.new(seed)
+    world.list.insert(seed % 2, Rule {
+      name: "beside",
+      action: :starts(1m * (seed % 9)),
+      when: [:same(:new("a"), :latest("b"))],
+    })
+
+    cutoff = (world.events.first()?.at else Moment.epoch()) + 1m * (seed % 5)
+    expected = model.erased(world.list, world.default_window, world.events, cutoff)
+    var history = History.of(world.rules(), world.events)
+    before = copy history
+    erased = history.erase(cutoff)
+    expect (seed, erased) == (seed, expected.map(episode => episode.id))
+    expect history.erase(cutoff).is_empty()
+    over = model.over(world.list, world.default_window, world.events, cutoff)
+    expect_held_back(before, history, cutoff, over.filter(id => not erased.has(id)))
+    held_back += over.size - expected.size
+  }
+
+  expect held_back > 500
 }

@@ -1,4 +1,5 @@
 import episodes { Change, Conflict, History, Placement }
+import ./expected { expected_report }
 import ./tickets { message, ticket_rules }
 import ./worlds { World }
 
@@ -74,19 +75,12 @@ test "a report is exactly the difference between the model's groupings before an
     var history = History.new(world.rules())
     for n, event in world.events {
       report = try history.add(event)
-      (before, after) = (world.expected(n), world.expected(n + 1))
-
-      placed = Map.of(after.placements, placement => (placement.event, placement))
-      changes = before.placements.map(was => Change { before: was, after: placed[was.event] })
-      expect (seed, report.placement) == (seed, placed[event.id])
-      expect report.regrouped == changes.filter(change => change.before != change.after)
-
-      was = Map.of(before.episodes, episode => (episode.id, episode))
-      now = Map.of(after.episodes, episode => (episode.id, episode))
-      altered = now.keys().filter(id => was.has(id) and was[id] != now[id])
-      expect report.created.sorted() == now.keys().filter(id => not was.has(id)).sorted()
-      expect report.dissolved.sorted() == was.keys().filter(id => not now.has(id)).sorted()
-      expect report.altered.sorted() == altered.sorted()
+      expected = expected_report(world, world.events[..n], world.events[..=n])
+      expect (seed, [report.placement]) == (seed, expected.added)
+      expect report.regrouped == expected.regrouped
+      expect report.created.sorted() == expected.created
+      expect report.dissolved.sorted() == expected.dissolved
+      expect report.altered.sorted() == expected.altered
 
       moves += report.regrouped.count(change => change.is_move())
       dissolved += report.dissolved.size
@@ -94,15 +88,4 @@ test "a report is exactly the difference between the model's groupings before an
   }
 
   expect moves > 1000 and dissolved > 300
-}
-
-// This would run out of time if each event cost as much as the history before it.
-test "a long history takes events that are a little late" {
-  var history = History.new(ticket_rules())
-  for n in 0..20_000 {
-    _ = history.add(message("b{n}", n * 100 + 1, "mail"))
-    expect history.add(message("a{n}", n * 100, "mail"))?.dissolved == ["b{n}"]
-  }
-
-  expect history.size() == 40_000 and history.episodes().size == 20_000
 }

@@ -1,4 +1,4 @@
-import episodes { BatchReport, Conflict, Event, History, Record, Rule }
+import episodes { BatchReport, Conflict, Event, History, Placement, Record, Rule }
 import random
 import ./expected { expect_only_standing_count }
 import ./model
@@ -83,6 +83,17 @@ test "an erased claim isn't billed again when it's corrected, even after restori
   expect history.add(pump("r1", 0, largest)) fails Conflict { id: "r1" }
   expect history.records() == saved
   expect history.add(pump("r9", 10))?.placement == starts("r9")
+}
+
+test "a second copy reports an erasure as withdrawn and dissolved, unless it has erased too" {
+  var first = two_claims(), second = two_claims()
+  _ = first.erase(on_day(56))
+  expect second.apply(first.records())
+    == BatchReport { withdrawn: [starts("r1"), continues("r2", "r1")], dissolved: ["r1"] }
+
+  second = two_claims()
+  _ = second.erase(on_day(56))
+  expect second.apply(first.records()) == BatchReport {}
 }
 
 test "a withdrawal that earlier erasing left keeps its revision, so a higher one restores it" {
@@ -211,6 +222,25 @@ test "replaced episodes are listed as held back, until the last of their replace
 
   expect history.held_back(on_day(76)).is_empty()
   expect history.erase(on_day(76)) == ["r1", "s1", "s2"]
+}
+
+test "an episode that's open at the cutoff isn't held back, though it's replaced afterward" {
+  history = claims([swap_rule()], [pump("r1", 0), swap_on("s1", 20)])
+  expect history.held_back(on_day(each(10, 20)) - 1us).is_empty()
+  expect history.held_back(on_day(20)) == ["r1"]
+}
+
+test "withdrawing the last replacement lets the episodes before it be erased" {
+  events: List<Event> = [pump("r1", 0), swap_on("s1", 20), swap_on("s2", 45)]
+  var history = claims([swap_rule(), repeat_rule()], events)
+  expect history.held_back(on_day(60)) == ["r1", "s1"]
+
+  s2 = Placement { event: "s2", episode: "s2", outcome: :replaced("s1"), rule: "swap" }
+  expect history.apply([:withdrawal("s2", 1)])
+    == BatchReport { withdrawn: [s2], altered: ["s1"], dissolved: ["s2"] }
+  expect history.held_back(on_day(60)).is_empty() and history.erase(on_day(60)) == ["r1", "s1"]
+  expect history.records()
+    == [:withdrawal("r1", largest), :withdrawal("s1", largest), :withdrawal("s2", 1)]
 }
 
 test "twenty years of repairs that each need the one before are all listed as held back" {

@@ -1,4 +1,5 @@
-import episodes { Check, Condition, History, Rule, Rules, Verdict }
+import episodes { Check, Condition, Event, History, Rule, Rules, Verdict }
+import ./repairs { claims, on_day, pump, repair, repeat_rule }
 import ./tickets { hour, message, ticket_rules }
 import ./worlds { World }
 
@@ -33,6 +34,36 @@ test "the first condition that fails is given, in the rule's order, with its lis
   }
 
   expect (try history.explain("b")).checks.map(check => check.verdict) == [expected]
+}
+
+test "a failed condition on the new event alone is given once, wherever it comes in the rule" {
+  is_empty = each(false, true)
+  kinds: List<Text> = if is_empty { [] } else { ["repair"] }
+  needed = if is_empty { "one of an empty list" } else { `"repair"` }
+  var rule = repeat_rule()
+  rule.when.push(:one_of(:new_kind, kinds))
+  history = claims([rule], [pump("r1", 0), repair("c1", 5, "belt", kind: "check")])
+  [check] = (try history.explain("c1")).checks else panic("one check")
+  expect check.episode is none
+  expect "{check}" == `"repeat": needs the kind to be ` + needed + `, but it's "check"`
+}
+
+test "an empty attribute is a value, and a missing one is none" {
+  history = claims(
+    [repeat_rule()],
+    [
+      repair("a1", 0, ""),
+      repair("a2", 1, ""),
+      Event.new("b1", on_day(2), "repair"),
+      Event.new("b2", on_day(3), "repair"),
+    ],
+  )
+
+  expect history.episodes().map(episode => episode.events.join(" ")) == ["a1 a2", "b1", "b2"]
+  expect (try history.explain("b2")).checks.map(check => "{check}") == [
+    `"repeat" on b1: needs "part" to equal the first event's "part", but they're missing and missing`,
+    `"repeat" on a1: needs "part" to equal the first event's "part", but they're missing and ""`,
+  ]
 }
 
 test "episodes are tried from the most recent, as they stood when the event happened" {

@@ -1,5 +1,7 @@
 import episodes { Change, Conflict, History, Placement }
+import json
 import ./expected { expected_report }
+import ./repairs { claims, pump, repair, repeat_rule, swap_rule }
 import ./tickets { message, ticket_rules }
 import ./worlds { World }
 
@@ -40,6 +42,14 @@ test "a late event that comes first gives its id to the episode" {
   report = try history.add(message("a", 0, "mail"))
   expect report.created == ["a"] and report.dissolved == ["b"]
   expect report.regrouped.count(change => change.is_move()) == 2
+}
+
+test "a late replacement takes the later events, and its report and episodes are written as JSON" {
+  var history = claims([swap_rule(), repeat_rule()], [pump("r1", 0), pump("r2", 25)])
+  expect json.encode(try history.add(repair("s1", 20, "pump", kind: "swap")))
+    == `{"placement":{"event":"s1","episode":"s1","outcome":{"replaced":"r1"},"rule":"swap"},"regrouped":[{"before":{"event":"r2","episode":"r1","outcome":"continued","rule":"repeat"},"after":{"event":"r2","episode":"s1","outcome":"continued","rule":"repeat"}}],"created":["s1"],"altered":["r1"],"dissolved":[]}`
+  expect json.encode(history.episodes())
+    == `[{"id":"r1","events":["r1"],"open_until":"1970-01-31T00:00:00.000Z","ending":{"replaced":"s1"}},{"id":"s1","events":["s1","r2"],"open_until":"1970-02-25T00:00:00.000Z","ending":"lapses","replaces":"r1"}]`
 }
 
 test "a repeat and a refused event both change nothing" {

@@ -1,8 +1,8 @@
 import bytes { Bytes }
 import codec
-import episodes { Conflict, Event, History, Record }
+import episodes { BatchReport, Conflict, Event, History, Record, Rule, Rules }
 import json { Json }
-import ./repairs { chain, claims, on_day, pump, repeat_rule }
+import ./repairs { chain, claims, day, on_day, pump, repeat_rule, starts }
 
 test "a withdrawn event is in no episode, count, event lookup or explanation" {
   var history = chain()
@@ -55,6 +55,18 @@ test "the records are listed by id, as bytes" {
   expect history.records().map(record => copy record.id()) == ["", "R", "r10", "r9", "é"]
 }
 
+test "records that are restored with another table are regrouped without a word" {
+  saved = claims([repeat_rule()], [pump("r1", 0), pump("r2", 25), pump("r3", 50), pump("r4", 200)])
+  expect saved.episodes().map(episode => episode.id) == ["r1", "r4"]
+
+  shorter = Rule { ..repeat_rule(), action: :continues(:extends(day * 20)) }
+  var restored = History.new(Rules.new([shorter], day * 20))
+  ids: List<Text> = ["r1", "r2", "r3", "r4"]
+  report = restored.apply(saved.records())
+  expect BatchReport { ..report, created: report.created.sorted() }
+    == BatchReport { added: ids.map(id => starts(id)), created: ids }
+}
+
 data Saved { records: List<Record> }
 
 Saved is Json
@@ -89,4 +101,23 @@ test "records that were saved inside a caller's own type still read, and so does
   records: List<Record> = [:event(pump("r1", 0)), :withdrawal("r2", 1)]
   expect json.decode<Saved>("\{\"records\":{list}}").records == records
   expect json.decode<List<Record>>(list) == records and json.encode(records) == list
+}
+
+test "a revision that's negative, or that a float has rounded past the largest, doesn't read" {
+  text = each(`[{"withdrawal":["r2",9223372036854776000]}]`, `[{"withdrawal":["r2",-1]}]`)
+  expect json.try_decode<List<Record>>(text) is none
+}
+
+test "an event reads without its attributes, sequence and revision" {
+  text = `[{"event":{"id":"r1","at":"1970-01-01T00:00:00.000Z","kind":"repair"}}]`
+  bare = Event {
+    id: "r1",
+    at: on_day(0),
+    kind: "repair",
+    attributes: Map(),
+    sequence: 0,
+    revision: 0,
+  }
+
+  expect json.decode<List<Record>>(text) == [:event(bare)]
 }

@@ -99,9 +99,10 @@ pub fn History.held_back(self, cutoff: Moment) -> List<Text> {
   claim never panics
   claim result
     == grouping.beginnings(@timeline, @size())
-      .filter(first => kept[first])
+      .filter(first => {
+        kept[first] and erasing.is_over(@timeline, @timeline.entries[first].event.id, cutoff)
+      })
       .map(first => @timeline.entries[first].event.id)
-      .filter(id => erasing.is_over(@timeline, id, cutoff))
 
   claim every id: Text {
     result.has(id)
@@ -111,33 +112,11 @@ pub fn History.held_back(self, cutoff: Moment) -> List<Text> {
   }
 
   stays = erasing.survivors(@timeline, cutoff)
-  ongoing = @not_over(cutoff)
-  var ids = @episodes_marked(stays)
-  ids.retain(id => not ongoing.has(id))
-  ids
+  over = erasing.episodes_over(@timeline, cutoff)
+  @episodes_marked(List.filled_by(@size(), first => stays[first] and over[first]))
 }
 
-// The ids of the episodes that are open at the cutoff, or have an event that isn't before it.
-fn History.not_over(self, cutoff: Moment) -> Set<Text> {
-  claim every id: Text { result.has(id) != erasing.is_over(@timeline, id, cutoff) }
-
-  open = @open_at(cutoff)
-  var ids = Set.of(open)
-  for position, entry in @timeline.entries {
-    invariant every id: Text {
-      ids.has(id)
-        == (open.has(id) or any done in 0..position {
-          grouping.episode_at(@timeline, done) == id and @timeline.entries[done].event.at >= cutoff
-        })
-    }
-
-    if entry.event.at >= cutoff { ids.put(grouping.episode_id(@timeline, position)) }
-  }
-
-  ids
-}
-
-// The ids of the episodes whose entries are marked, in the order that they began.
+// The ids of the episodes whose first entries are marked, in the order that they began.
 fn History.episodes_marked(self, marks: [Bool]) -> List<Text> {
   proved require marks.size == @size()
   claim result == grouping.beginnings(@timeline, @size())
@@ -178,7 +157,7 @@ fn History.withdrawals_for(self, stays: [Bool]) -> Map<Text, Record> {
   for position, entry in @timeline.entries {
     event = entry.event
     if not stays[position] {
-      withdrawals[event.id] = :withdrawal(event.id, Int.max_value())
+      withdrawals[event.id] = :withdrawal(event.id, erasing.erased_revision)
     }
   }
 

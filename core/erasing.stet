@@ -4,11 +4,16 @@
 // *origin*, the position of its first entry. It stays or goes whole, since a replacement's
 // placement names the episode before it, and that one would take events again without its
 // replacement.
+import ./events { Revision }
 import ./grouping { episode_at, was_open }
 import ./remainder {
   episodes_stay_whole, is_sponsor, keeps_lineages, keeps_sponsors, needs_sponsor,
 }
 import ./timeline { Timeline, is_head }
+
+// The mark of an erasure is a withdrawal at this revision, which no record can displace. An event
+// that's already at it can't be erased, since its withdrawal wouldn't be above it.
+pub const erased_revision: Revision = Int.max_value()
 
 // For each entry, whether it stays.
 pub fn survivors(line: Timeline, cutoff: Moment) -> List<Bool> {
@@ -94,6 +99,34 @@ pub fn survivors(line: Timeline, cutoff: Moment) -> List<Bool> {
   found
 }
 
+// Whether each episode is over, at the position of its first entry.
+pub fn episodes_over(line: Timeline, cutoff: Moment) -> List<Bool> {
+  proved require line.has_distinct_ids()
+  claim result.size == line.entries.size
+  claim every first, entry in line.entries {
+    if entry.standing.first == first { result[first] == is_over(line, entry.event.id, cutoff) }
+  }
+
+  var over = List.filled(line.entries.size, true)
+  for position, entry in line.entries {
+    invariant over.size == line.entries.size and every first in 0..over.size {
+      over[first] == every done in 0..position {
+        line.entries[done].standing.first != first or not is_ongoing(line, done, cutoff)
+      }
+    }
+
+    if is_ongoing(line, position, cutoff) { over[entry.standing.first] = false }
+  }
+
+  prove every first, entry in line.entries {
+    if entry.standing.first == first { over[first] == is_over(line, entry.event.id, cutoff) }
+  } by {
+    over_unless_ongoing(line, first, cutoff)
+  }
+
+  over
+}
+
 // For each entry, the origin of its lineage.
 fn origins_in(line: Timeline) -> List<Size> {
   claim are_origins(line, result)
@@ -113,12 +146,19 @@ fn origins_in(line: Timeline) -> List<Size> {
   origins
 }
 
-// Whether the entry shows that its episode isn't over, or has a revision that none can withdraw.
+// Whether the entry keeps its lineage from being erased.
 fn is_pinned(line: Timeline, position: Size, cutoff: Moment) -> Bool {
+  is_ongoing(line, position, cutoff) or line.entries[position].event.revision == erased_revision
+}
+
+// Whether the entry shows that its episode isn't over. Either it isn't before the cutoff, or it
+// left the episode open then, and nothing had joined or replaced it by that time.
+fn is_ongoing(line: Timeline, position: Size, cutoff: Moment) -> Bool {
   entry = line.entries[position]
-  entry.event.at >= cutoff
-    or (line.successor(position) is none and entry.standing.is_open_at(cutoff))
-    or entry.event.revision == Int.max_value()
+  if entry.event.at >= cutoff { return true }
+  if not entry.standing.is_open_at(cutoff) { return false }
+  next = line.successor(position) else return true
+  line.entries[next].event.at > cutoff
 }
 
 // Whether one of the entry's sponsors is in a lineage that stays.
@@ -238,40 +278,39 @@ spec fn is_oldest_sponsor(line: Timeline, origin: Int, later: Size) -> Bool {
     }
 }
 
+// An episode that's open at the cutoff has a head then, and that entry is ongoing.
+proof fn over_unless_ongoing(line: Timeline, first: Size, cutoff: Moment) {
+  require first < line.entries.size, line.has_distinct_ids()
+  claim is_over(line, line.entries[first].event.id, cutoff)
+    == every position, entry in line.entries {
+      entry.standing.first != first or not is_ongoing(line, position, cutoff)
+    }
+
+  spec so_far = line.entries.count(entry => entry.event.at <= cutoff)
+  prove so_far == line.entries.partition_point(entry => entry.event.at <= cutoff)
+  grouping.heads_are_episodes(line, so_far, cutoff)
+  prove every position, entry in line.entries {
+    is_ongoing(line, position, cutoff)
+      == (entry.event.at >= cutoff
+        or (is_head(line.entries[..so_far], position) and entry.standing.is_open_at(cutoff)))
+  }
+}
+
 proof fn pinned_is_not_erasable(line: Timeline, position: Size, cutoff: Moment) {
   require position < line.entries.size, line.has_distinct_ids()
   claim not (is_pinned(line, position, cutoff) and is_erasable(line, position, cutoff))
 
-  spec so_far = line.entries.count(entry => entry.event.at <= cutoff)
-  grouping.heads_are_episodes(line, so_far, cutoff)
-  if line.entries[position].event.at < cutoff and is_head(line.entries, position) {
-    prove is_head(line.entries[..so_far], position)
-  }
+  over_unless_ongoing(line, line.entries[position].standing.first, cutoff)
 }
 
-// An episode that's open at the cutoff has a head then, which is either pinned or is followed by an
-// entry after the cutoff.
 proof fn unpinned_is_erasable(line: Timeline, stays: [Bool], position: Size, cutoff: Moment) {
   require position < line.entries.size, line.has_distinct_ids(), keeps_lineages(line, stays)
   require every other in 0..stays.size { stays[other] or not is_pinned(line, other, cutoff) }
   claim stays[position] or is_erasable(line, position, cutoff)
 
-  if not stays[position] and episode_at(line, position) is some(id) {
-    prove every other in 0..stays.size { episode_at(line, other) != id or not stays[other] } by {
-      episodes_stay_whole(line, stays, other)
-    }
-
-    spec so_far = line.entries.count(entry => entry.event.at <= cutoff)
-    prove so_far == line.entries.partition_point(entry => entry.event.at <= cutoff)
-    grouping.heads_are_episodes(line, so_far, cutoff)
-    prove every head in 0..so_far {
-      if not stays[head] and is_head(line.entries[..so_far], head) {
-        not line.entries[head].standing.is_open_at(cutoff)
-      }
-    } by {
-      if line.successor(head) is some(next) {
-        prove not stays[next] and not is_pinned(line, next, cutoff)
-      }
-    }
+  spec first = line.entries[position].standing.first
+  over_unless_ongoing(line, first, cutoff)
+  prove every other, entry in line.entries { stays[entry.standing.first] == stays[other] } by {
+    episodes_stay_whole(line, stays, other)
   }
 }

@@ -3,7 +3,7 @@
 // A *lineage* is an episode along with all that it replaced or was replaced by. It's known by its
 // *origin*, the position of its first entry. It stays or goes whole, since a replacement's
 // placement names the episode before it, and that one would take events again without its
-// replacement.
+// replacement. Here `stays` always has a Bool for each entry, and `kept` one for each origin.
 import ./events { Revision }
 import ./grouping { episode_at, was_open }
 import ./remainder {
@@ -25,78 +25,18 @@ pub fn survivors(line: Timeline, cutoff: Moment) -> List<Bool> {
   }
 
   origins = origins_in(line)
-  var stays = List.filled(line.entries.size, false)
-  for position, origin in origins {
-    invariant stays.size == origins.size
-    invariant every done in 0..position {
-      stays[origins[done]] or not is_pinned(line, done, cutoff)
-    }
+  pinned = pinned_lineages(line, origins, cutoff)
+  kept = with_sponsors(line, origins, pinned)
 
-    invariant every first in 0..stays.size {
-      not stays[first] or (origins[first] == first and is_held(line, first, cutoff))
-    }
-
-    proof pinned_is_not_erasable(line, position, cutoff)
-    if is_pinned(line, position, cutoff) { stays[origin] = true }
-  }
-
-  // An entry that stays needs one of its sponsors. It waits at the oldest of their lineages, which
-  // is decided last, and so stays only if no other does.
-  var waiting = List.filled(line.entries.size, List<Size>())
-  for origin in reverse 0..line.entries.size {
-    invariant stays.size == origins.size and waiting.size == origins.size
-    invariant every done in 0..stays.size {
-      stays[origins[done]] or not is_pinned(line, done, cutoff)
-    }
-
-    invariant every first in 0..stays.size { not stays[first] or origins[first] == first }
-    invariant every first in 0..stays.size {
-      every later in waiting[first] {
-        origin <= later < stays.size
-          and first < later
-          and stays[later]
-          and is_oldest_sponsor(line, first, later)
-      }
-    }
-
-    invariant every later in origin..stays.size {
-      if stays[later] and needs_sponsor(line.entries[later]) {
-        any head in 0..later {
-          is_sponsor(line, head, later)
-            and (stays[origins[head]]
-              or (origins[head] < origin and waiting[origins[head]].has(later)))
-        }
-      }
-    }
-
-    invariant every first in 0..stays.size {
-      not stays[first]
-        or is_held(line, first, cutoff)
-        or (origin <= first and any later in first + 1..stays.size {
-          stays[later] and is_oldest_sponsor(line, first, later) and every head in 0..later {
-            if is_sponsor(line, head, later) { origins[head] == first or not stays[origins[head]] }
-          }
-        })
-    }
-
-    if waiting[origin].any(later => not is_sponsored(line, origins, stays, later)) {
-      stays[origin] = true
-    }
-
-    if stays[origin] and oldest_sponsor(line, origins, origin) is some(oldest) {
-      waiting[oldest].push(origin)
-    }
-  }
-
-  found = origins.map(origin => stays[origin])
-  prove keeps_lineages(line, found)
-  prove every position in 0..found.size {
-    found[position] or is_erasable(line, position, cutoff)
+  stays = origins.map(origin => kept[origin])
+  prove keeps_lineages(line, stays)
+  prove every position in 0..stays.size {
+    stays[position] or is_erasable(line, position, cutoff)
   } by {
-    unpinned_is_erasable(line, found, position, cutoff)
+    unpinned_is_erasable(line, stays, position, cutoff)
   }
 
-  found
+  stays
 }
 
 // Whether each episode is over, at the position of its first entry.
@@ -146,6 +86,97 @@ fn origins_in(line: Timeline) -> List<Size> {
   origins
 }
 
+// Whether each lineage has an entry that's pinned, by origin.
+fn pinned_lineages(line: Timeline, origins: [Size], cutoff: Moment) -> List<Bool> {
+  proved require line.has_distinct_ids(), are_origins(line, origins)
+  claim result.size == origins.size
+  claim every position, origin in origins {
+    result[origin] or not is_pinned(line, position, cutoff)
+  }
+
+  claim every origin in 0..result.size {
+    not result[origin] or (origins.has(origin) and is_held(line, origin, cutoff))
+  }
+
+  var pinned = List.filled(origins.size, false)
+  for position, origin in origins {
+    invariant pinned.size == origins.size
+    invariant every done in 0..position {
+      pinned[origins[done]] or not is_pinned(line, done, cutoff)
+    }
+
+    invariant every first in 0..pinned.size {
+      not pinned[first] or (origins.has(first) and is_held(line, first, cutoff))
+    }
+
+    proof pinned_is_not_erasable(line, position, cutoff)
+    if is_pinned(line, position, cutoff) { pinned[origin] = true }
+  }
+
+  pinned
+}
+
+// Adds the lineages that the kept ones need as sponsors. Both lists are by origin.
+fn with_sponsors(line: Timeline, origins: [Size], take kept: List<Bool>) -> List<Bool> {
+  spec given = old kept
+
+  proved require are_origins(line, origins), kept.size == origins.size
+  proved require every origin in origins { origins[origin] == origin }
+  proved require every origin in 0..kept.size { not kept[origin] or origins[origin] == origin }
+  claim result.size == origins.size
+  claim every origin in 0..result.size { result[origin] or not given[origin] }
+  claim every later in 0..result.size {
+    if result[later] and needs_sponsor(line.entries[later]) {
+      any head in 0..later { is_sponsor(line, head, later) and result[origins[head]] }
+    }
+  }
+
+  claim every origin in 0..result.size {
+    not result[origin] or given[origin] or is_needed(line, origins, result, origin)
+  }
+
+  // An entry that stays needs one of its sponsors. It waits at the oldest of their lineages, which
+  // is decided last, and so stays only if no other does.
+  var waiting = List.filled(origins.size, List<Size>())
+  for origin in reverse 0..origins.size {
+    invariant kept.size == origins.size and waiting.size == origins.size
+    invariant every first in 0..kept.size { kept[first] or not given[first] }
+    invariant every first in 0..kept.size { not kept[first] or origins[first] == first }
+    invariant every first in 0..kept.size {
+      every later in waiting[first] {
+        origin <= later < kept.size
+          and first < later
+          and kept[later]
+          and is_oldest_sponsor(line, first, later)
+      }
+    }
+
+    invariant every later in origin..kept.size {
+      if kept[later] and needs_sponsor(line.entries[later]) {
+        any head in 0..later {
+          is_sponsor(line, head, later)
+            and (kept[origins[head]]
+              or (origins[head] < origin and waiting[origins[head]].has(later)))
+        }
+      }
+    }
+
+    invariant every first in 0..kept.size {
+      not kept[first] or given[first] or (origin <= first and is_needed(line, origins, kept, first))
+    }
+
+    if waiting[origin].any(later => not is_sponsored(line, origins, kept, later)) {
+      kept[origin] = true
+    }
+
+    if kept[origin] and oldest_sponsor(line, origins, origin) is some(oldest) {
+      waiting[oldest].push(origin)
+    }
+  }
+
+  kept
+}
+
 // Whether the entry keeps its lineage from being erased.
 fn is_pinned(line: Timeline, position: Size, cutoff: Moment) -> Bool {
   is_ongoing(line, position, cutoff) or line.entries[position].event.revision == erased_revision
@@ -161,15 +192,13 @@ fn is_ongoing(line: Timeline, position: Size, cutoff: Moment) -> Bool {
   line.entries[next].event.at > cutoff
 }
 
-// Whether one of the entry's sponsors is in a lineage that stays.
-fn is_sponsored(line: Timeline, origins: [Size], stays: [Bool], position: Size) -> Bool {
-  proved require position < line.entries.size,
-    are_origins(line, origins),
-    stays.size == origins.size
+// Whether one of the entry's sponsors is in a lineage that's kept.
+fn is_sponsored(line: Timeline, origins: [Size], kept: [Bool], position: Size) -> Bool {
+  proved require position < line.entries.size, are_origins(line, origins), kept.size == origins.size
   claim result
-    == any head in 0..position { is_sponsor(line, head, position) and stays[origins[head]] }
+    == any head in 0..position { is_sponsor(line, head, position) and kept[origins[head]] }
 
-  sponsors(line, position).any(head => stays[origins[head]])
+  sponsors(line, position).any(head => kept[origins[head]])
 }
 
 // The lowest origin among the entry's sponsors, or none if it needs none.
@@ -267,6 +296,17 @@ pub spec fn is_last_sponsor(line: Timeline, stays: [Bool], origin: Int) -> Bool 
 spec fn are_origins(line: Timeline, origins: [Size]) -> Bool {
   origins.size == line.entries.size
     and every position, origin in origins { origin == origin_of(line, position) }
+}
+
+// Whether this lineage is the oldest sponsor of one that's kept, and no other that's kept is one.
+spec fn is_needed(line: Timeline, origins: [Size], kept: [Bool], origin: Size) -> Bool {
+  kept.size == origins.size and any later in origin + 1..kept.size {
+    kept[later] and is_oldest_sponsor(line, origin, later) and every head in 0..later {
+      if is_sponsor(line, head, later) {
+        origins[head] == origin or kept.get(origins[head]) == false
+      }
+    }
+  }
 }
 
 spec fn is_oldest_sponsor(line: Timeline, origin: Int, later: Size) -> Bool {

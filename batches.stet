@@ -21,15 +21,9 @@ pub fn History.apply(edit self, take batch: List<Record>) -> BatchReport fails C
     }
   }
 
-  claim if succeeds { result.has_events_between(old @timeline, @timeline) }
+  claim if succeeds { reports.has_revised(result, old @timeline, @timeline) }
   claim if succeeds {
-    every id: Text {
-      result.episodes().accounts_for(
-        id,
-        grouping.episode_named(old @timeline, id),
-        grouping.episode_named(@timeline, id),
-      )
-    }
+    Changes.of_batch(result).are_between(old @timeline, @timeline)
   }
 
   known = @records_for(batch)
@@ -49,7 +43,7 @@ pub fn History.apply(edit self, take batch: List<Record>) -> BatchReport fails C
     corrected.has(id) == reports.is_corrected(old @timeline, @timeline, id)
   }
 
-  proof reports.only_the_tails_differ(
+  proof reports.only_the_tails_are_revised(
     old @timeline,
     @timeline,
     start,
@@ -58,16 +52,14 @@ pub fn History.apply(edit self, take batch: List<Record>) -> BatchReport fails C
     corrected,
     report,
   )
-  prove every id: Text {
-    report.episodes().accounts_for(
-      id,
-      grouping.episode_named(old @timeline, id),
-      grouping.episode_named(@timeline, id),
-    )
-  } by {
-    reports.only_the_tail_alters(old @timeline, @timeline, start, report.episodes(), id)
-  }
-
+  proof reports.only_the_tails_change(
+    old @timeline,
+    @timeline,
+    start,
+    before,
+    after,
+    Changes.of_batch(report),
+  )
   report
 }
 

@@ -11,7 +11,7 @@ import ./core/explanations
 import ./core/grouping
 import ./core/records { is_stale, settle, stands }
 import ./core/remainder
-import ./core/reports { Tail }
+import ./core/reports { Changes, Tail }
 import ./core/rules
 import ./core/timeline
 import ./core/standing
@@ -27,8 +27,6 @@ pub type Choice = timeline.Choice
 pub type Entry = timeline.Entry
 
 pub type Timeline = timeline.Timeline
-
-pub type EpisodeChanges = reports.EpisodeChanges
 
 pub type Event = events.Event
 pub type Revision = events.Revision
@@ -158,14 +156,7 @@ pub fn History.add(edit self, take event: Event) -> Report? fails Conflict {
 
   claim if succeeds and result is some(report) {
     report.placement == grouping.placement_named(@timeline, old event.id)
-      and report.has_regrouped(old @timeline, @timeline)
-      and every id: Text {
-        report.episodes().accounts_for(
-          id,
-          grouping.episode_named(old @timeline, id),
-          grouping.episode_named(@timeline, id),
-        )
-      }
+      and Changes.of(report).are_between(old @timeline, @timeline)
   }
 
   if @is_stale_or_repeat(event) { return none }
@@ -179,17 +170,14 @@ pub fn History.add(edit self, take event: Event) -> Report? fails Conflict {
 
   prove (old @timeline).has_distinct_ids()
   prove @timeline.has_distinct_ids()
-  proof reports.only_the_tail_regroups(old @timeline, @timeline, position, before, after, report)
-  prove every id: Text {
-    report.episodes().accounts_for(
-      id,
-      grouping.episode_named(old @timeline, id),
-      grouping.episode_named(@timeline, id),
-    )
-  } by {
-    reports.only_the_tail_alters(old @timeline, @timeline, position, report.episodes(), id)
-  }
-
+  proof reports.only_the_tails_change(
+    old @timeline,
+    @timeline,
+    position,
+    before,
+    after,
+    Changes.of(report),
+  )
   report
 }
 

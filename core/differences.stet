@@ -1,32 +1,55 @@
-// What it means for a report to be right, and why comparing the two tails is enough.
+// What it means for the lists that both kinds of report have to be right, and why comparing the two
+// tails is enough.
 part of reports
+
+pub spec fn Changes.of(report: Report) -> Changes {
+  Changes {
+    regrouped: report.regrouped,
+    created: report.created,
+    altered: report.altered,
+    dissolved: report.dissolved,
+  }
+}
+
+pub spec fn Changes.of_batch(report: BatchReport) -> Changes {
+  Changes {
+    regrouped: report.regrouped,
+    created: report.created,
+    altered: report.altered,
+    dissolved: report.dissolved,
+  }
+}
+
+// They name every event and episode that differs between the timelines, and nothing else.
+pub spec fn Changes.are_between(self, before: Timeline, after: Timeline) -> Bool {
+  @has_regrouped(before, after) and every id: Text {
+    @accounts_for(id, episode_named(before, id), episode_named(after, id))
+  }
+}
 
 // It names each event that's placed differently, with both placements, and no other. They're in
 // time order, so none is named twice.
-pub spec fn Report.has_regrouped(self, before: Timeline, after: Timeline) -> Bool {
+pub spec fn Changes.has_regrouped(self, before: Timeline, after: Timeline) -> Bool {
   (every change: Change {
     @regrouped.has(change)
       == (change.before != change.after
-        and change.before == placement_named(before, change.before.event)
-        and change.after == placement_named(after, change.before.event))
-  })
-    and every j in 0..@regrouped.size {
-      every i in 0..j {
-        comes_first(before, @regrouped[i].before.event, @regrouped[j].before.event)
-      }
-    }
-}
-
-pub spec fn Report.episodes(self) -> EpisodeChanges {
-  EpisodeChanges { created: @created, altered: @altered, dissolved: @dissolved }
+        and change.before == placement_named(before, change.after.event)
+        and change.after == placement_named(after, change.after.event))
+  }) and are_in_time_order(after, @regrouped.map(change => change.after.event))
 }
 
 // It names the episode once, in the right list, if that's new, altered or gone, and otherwise not
 // at all.
-pub spec fn EpisodeChanges.accounts_for(self, id: Text, was: Episode?, now: Episode?) -> Bool {
+pub spec fn Changes.accounts_for(self, id: Text, was: Episode?, now: Episode?) -> Bool {
   @created.count_of(id) == Int(was is none and now is not none)
     and @altered.count_of(id) == Int(was is not none and now is not none and was != now)
     and @dissolved.count_of(id) == Int(was is not none and now is none)
+}
+
+pub spec fn are_in_time_order(line: Timeline, ids: [Text]) -> Bool {
+  every j in 0..ids.size {
+    every i in 0..j { comes_first(line, ids[i], ids[j]) }
+  }
 }
 
 pub spec fn comes_first(line: Timeline, a: Text, b: Text) -> Bool {
@@ -43,51 +66,44 @@ pub spec fn agree_before(before: Timeline, after: Timeline, start: Int) -> Bool 
     and identical(before.entries[..start], after.entries[..start])
 }
 
-// The timelines have the same entries before `start`, where `after` has one more event.
-pub spec fn differ_from(before: Timeline, after: Timeline, start: Int) -> Bool {
-  agree_before(before, after, start)
-    and after.entries.size == before.entries.size + 1
-    and every i in start..before.entries.size {
-      before.entries[i].event.id == after.entries[i + 1].event.id
-    }
-}
-
 pub spec fn Tail.has_placements_of(self, line: Timeline, start: Int) -> Bool {
   @placements.size == line.entries.size - start
     and every n in 0..@placements.size { @placements[n] == placement_at(line, start + n) }
 }
 
-pub spec fn Report.has_changes_between(self, before: [Placement], after: [Placement]) -> Bool {
-  after.size == before.size + 1
-    and (every change: Change {
-      @regrouped.has(change)
-        == (change.before != change.after and any n in 0..before.size {
-          change.before == before[n] and change.after == after[n + 1]
-        })
-    })
-    and every j in 0..@regrouped.size {
-      every i in 0..j {
-        any n in 0..before.size {
-          @regrouped[j].before == before[n] and any m in 0..n { @regrouped[i].before == before[m] }
-        }
-      }
-    }
+pub spec fn Tail.has_event(self, id: Text) -> Bool {
+  any placement in @placements { placement.event == id }
 }
 
-pub proof fn only_the_tail_regroups(
-  before: Timeline,
-  after: Timeline,
-  start: Size,
-  was: Tail,
-  now: Tail,
-  report: Report,
-) {
-  require differ_from(before, after, start)
-  require was.has_placements_of(before, start), now.has_placements_of(after, start)
-  require report.has_changes_between(was.placements, now.placements)
-  claim report.has_regrouped(before, after)
+pub spec fn Tail.has_distinct_events(self) -> Bool {
+  every n in 0..@placements.size {
+    every m in 0..n { @placements[m].event != @placements[n].event }
+  }
+}
 
-  prove every i in 0..start { placement_at(before, i) == placement_at(after, i) }
+pub spec fn Tail.has_in_order(self, ids: [Text]) -> Bool {
+  every j in 0..ids.size {
+    every i in 0..j { @comes_first(ids[i], ids[j]) }
+  }
+}
+
+pub spec fn Tail.comes_first(self, a: Text, b: Text) -> Bool {
+  opaque
+
+  any n in 0..@placements.size {
+    @placements[n].event == b and any m in 0..n { @placements[m].event == a }
+  }
+}
+
+pub spec fn Tail.position_of(self, id: Text) -> Size? {
+  @placements.find_where(placement => placement.event == id)
+}
+
+// It has one new event, and then those of the other tail, in the same order.
+pub spec fn Tail.has_one_more_than(self, other: Tail) -> Bool {
+  @has_distinct_events()
+    and @placements.size == other.placements.size + 1
+    and every n, placement in other.placements { placement.event == @placements[n + 1].event }
 }
 
 // What the entries from `start` on have of the episode with this id, if they touch it.
@@ -101,8 +117,23 @@ pub spec fn Tail.has_episodes_of(self, line: Timeline, start: Int) -> Bool {
   every id: Text { @episodes.get(id) == part_named(line, start, id) }
 }
 
+// Like `are_between`, but of the two tails.
+pub spec fn Changes.are_between_tails(self, before: Tail, after: Tail) -> Bool {
+  (every change: Change {
+    @regrouped.has(change)
+      == (change.before != change.after
+        and change.before.event == change.after.event
+        and before.placements.has(change.before)
+        and after.placements.has(change.after))
+  })
+    and after.has_in_order(@regrouped.map(change => change.after.event))
+    and every id: Text {
+      @accounts_for_part(id, before.episodes.get(id), after.episodes.get(id))
+    }
+}
+
 // Like `accounts_for`, but of what the two tails have of an episode.
-pub spec fn EpisodeChanges.accounts_for_part(self, id: Text, was: Episode?, now: Episode?) -> Bool {
+pub spec fn Changes.accounts_for_part(self, id: Text, was: Episode?, now: Episode?) -> Bool {
   is_new = was is none and now is some(part) and part.events.first() == part.id
   is_gone = now is none and was is some(part) and part.events.first() == part.id
   @created.count_of(id) == Int(is_new)
@@ -110,11 +141,92 @@ pub spec fn EpisodeChanges.accounts_for_part(self, id: Text, was: Episode?, now:
     and @dissolved.count_of(id) == Int(is_gone)
 }
 
-pub proof fn only_the_tail_alters(
+// Timelines that agree before `start` differ just as their tails do.
+pub proof fn only_the_tails_change(
   before: Timeline,
   after: Timeline,
   start: Size,
-  changes: EpisodeChanges,
+  was: Tail,
+  now: Tail,
+  changes: Changes,
+) {
+  require agree_before(before, after, start)
+  require was.has_placements_of(before, start), now.has_placements_of(after, start)
+  require was.has_episodes_of(before, start), now.has_episodes_of(after, start)
+  require if was.has_distinct_events() and now.has_distinct_events() {
+    changes.are_between_tails(was, now)
+  }
+
+  claim changes.are_between(before, after)
+
+  tail_follows_timeline(before, start, was)
+  tail_follows_timeline(after, start, now)
+  the_rest_is_placed_alike(before, after, start, was, now)
+  prove changes.has_regrouped(before, after)
+  prove every id: Text {
+    changes.accounts_for(id, episode_named(before, id), episode_named(after, id))
+  } by {
+    only_the_tail_alters(before, after, start, changes, id)
+  }
+}
+
+proof fn is_in_own_order(tail: Tail) {
+  claim every j in 0..tail.placements.size {
+    every i in 0..j {
+      tail.comes_first(tail.placements[i].event, tail.placements[j].event)
+    }
+  }
+}
+
+proof fn tail_follows_timeline(line: Timeline, start: Size, tail: Tail) {
+  require start <= line.entries.size, line.has_distinct_ids(), tail.has_placements_of(line, start)
+  claim tail.has_distinct_events()
+  claim every id: Text {
+    tail.has_event(id)
+      == (line.entries.find_where(entry => entry.event.id == id) is some(i) and i >= start)
+  }
+
+  claim every placement: Placement {
+    tail.placements.has(placement)
+      == (tail.has_event(placement.event) and placement == placement_named(line, placement.event))
+  }
+
+  claim every n in 0..tail.placements.size {
+    every m in 0..n {
+      comes_first(line, tail.placements[m].event, tail.placements[n].event)
+    }
+  }
+}
+
+// An event that either timeline has before its tail is in neither tail, and is placed as it was.
+proof fn the_rest_is_placed_alike(
+  before: Timeline,
+  after: Timeline,
+  start: Size,
+  was: Tail,
+  now: Tail,
+) {
+  require agree_before(before, after, start)
+  require was.has_placements_of(before, start), now.has_placements_of(after, start)
+  claim every id: Text {
+    if (not was.has_event(id) and placement_named(before, id) is not none)
+        or (not now.has_event(id) and placement_named(after, id) is not none) {
+      placement_named(before, id) == placement_named(after, id)
+        and not was.has_event(id)
+        and not now.has_event(id)
+    }
+  }
+
+  tail_follows_timeline(before, start, was)
+  tail_follows_timeline(after, start, now)
+  prove every i in 0..start { placement_at(before, i) == placement_at(after, i) }
+}
+
+proof fn only_the_tail_alters(
+  before: Timeline,
+  after: Timeline,
+  start: Size,
+  changes: Changes,
   id: Text,
 ) {
   require agree_before(before, after, start)

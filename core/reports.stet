@@ -45,7 +45,9 @@ pub data BatchReport is Json {
   dissolved: List<Text> = [],
 }
 
-pub data EpisodeChanges {
+// The lists that both kinds of report have.
+pub data Changes {
+  regrouped: List<Change> = [],
   created: List<Text> = [],
   altered: List<Text> = [],
   dissolved: List<Text> = [],
@@ -66,88 +68,100 @@ pub fn Tail.new(timeline: Timeline, start: Size) -> Tail {
   }
 }
 
-// Both tails start at the new event's position, so it's the first of `after`.
+// Both tails start at the new event's position, so it's the first of `after`, and the others follow
+// in the order that they had. This is apart from `compare_batch` for speed, since that has to look
+// each event up by its id.
 pub fn compare(before: Tail, after: Tail) -> Report {
   require after.placements.size == before.placements.size + 1
   claim result.placement == after.placements[0]
-  claim result.has_changes_between(before.placements, after.placements)
-  claim every id: Text {
-    result.episodes().accounts_for_part(id, before.episodes.get(id), after.episodes.get(id))
-  }
+  claim if after.has_one_more_than(before) { Changes.of(result).are_between_tails(before, after) }
 
-  EpisodeChanges { created, altered, dissolved } = compare_episodes(before, after)
-  var report = Report { placement: after.placements[0], regrouped: [], created, altered, dissolved }
-
-  for n, was in before.placements {
-    invariant report.has_changes_between(before.placements[..n], after.placements[..n + 1])
-
-    now = after.placements[n + 1]
-    if was != now { report.regrouped.push(Change { before: was, after: now }) }
-  }
-
-  report
+  Changes { regrouped, created, altered, dissolved } =
+    find_changes(before, after, position_before: n => Size.of(n - 1))
+  Report { placement: after.placements[0], regrouped, created, altered, dissolved }
 }
 
-// Both tails start at one position, before which the batch changed nothing.
+// Both tails start at one position, before which the batch changed nothing. After it, any event may
+// have come, gone or moved in the order.
 pub fn compare_batch(before: Tail, after: Tail, corrected: Set<Text>) -> BatchReport {
   claim if before.has_distinct_events() and after.has_distinct_events() {
-    compares_tails(result, before, after, corrected)
+    Changes.of_batch(result).are_between_tails(before, after)
+      and has_revised_in_tails(result, before, after, corrected)
   }
 
-  claim every id: Text {
-    result.episodes().accounts_for_part(id, before.episodes.get(id), after.episodes.get(id))
-  }
-
-  (was, now) = (before.by_event(), after.by_event())
-  EpisodeChanges { created, altered, dissolved } = compare_episodes(before, after)
+  (was, now) = (before.positions(), after.positions())
+  Changes { regrouped, created, altered, dissolved } =
+    find_changes(before, after, position_before: n => was.get(after.placements[n].event))
   report = BatchReport {
     added: after.placements.filter(placement => not was.has(placement.event)),
     withdrawn: before.placements.filter(placement => not now.has(placement.event)),
     corrected: after.placements.map(placement => placement.event).filter(id => corrected.has(id)),
-    regrouped: after.placements.filter_map(
-      placement => change_from(was.get(placement.event), placement)
-    ),
+    regrouped,
     created,
     altered,
     dissolved,
   }
 
-  prove every j in 0..after.placements.size {
-    every i in 0..j {
-      after.comes_first(after.placements[i].event, after.placements[j].event)
-    }
-  }
-
-  prove every j in 0..before.placements.size {
-    every i in 0..j {
-      before.comes_first(before.placements[i].event, before.placements[j].event)
-    }
-  }
-
+  proof is_in_own_order(before)
+  proof is_in_own_order(after)
   prove after.has_in_order(report.added.map(placement => placement.event))
   prove before.has_in_order(report.withdrawn.map(placement => placement.event))
   prove after.has_in_order(report.corrected)
-  prove after.has_in_order(report.regrouped.map(change => change.after.event))
   report
 }
 
-fn Tail.by_event(self) -> Map<Text, Placement> {
+// Where each event is in the tail, by id.
+fn Tail.positions(self) -> Map<Text, Size> {
   claim every id: Text { result.has(id) == @has_event(id) }
-  claim every id, placement in result { placement.event == id and @placements.has(placement) }
+  claim every id, n in result { @placements.get(n)?.event == id }
 
-  Map.of(@placements, placement => (placement.event, placement))
+  var positions = Map<Text, Size>()
+  positions.reserve(@placements.size)
+  for n, placement in @placements { positions[placement.event] = n }
+  positions
 }
 
-fn change_from(was: Placement?, after: Placement) -> Change? {
-  if was is some(before) and before != after { Change { before, after } } else { none }
+// `position_before` takes an event's position in `after`, and gives the one that it has in
+// `before`.
+fn find_changes(before: Tail, after: Tail, position_before: pure fn(Size) -> Size?) -> Changes {
+  claim if before.has_distinct_events() and every n, placement in after.placements {
+    position_before(n) == before.position_of(placement.event)
+  } {
+    result.are_between_tails(before, after)
+  }
+
+  var regrouped = List<Change>()
+  for n, now in after.placements {
+    invariant every change: Change {
+      regrouped.has(change)
+        == (change.before != change.after and any done in 0..n {
+          change.after == after.placements[done]
+            and position_before(done) is some(m)
+            and before.placements.get(m) == change.before
+        })
+    }
+
+    invariant every j in 0..regrouped.size {
+      every i in 0..j {
+        after.comes_first(regrouped[i].after.event, regrouped[j].after.event)
+      }
+    }
+
+    proof is_in_own_order(after)
+    was = before.placements[position_before(n) else continue]
+    if was != now { regrouped.push(Change { before: was, after: now }) }
+  }
+
+  Changes { ..compare_episodes(before, after), regrouped }
 }
 
-fn compare_episodes(before: Tail, after: Tail) -> EpisodeChanges {
+// Fills in just the lists of episodes.
+fn compare_episodes(before: Tail, after: Tail) -> Changes {
   claim every id: Text {
     result.accounts_for_part(id, before.episodes.get(id), after.episodes.get(id))
   }
 
-  var changes = EpisodeChanges {}
+  var changes = Changes {}
   for id, now in after.episodes {
     invariant every other: Text {
       if after.episodes.has(other) and not _rest.has(other) {

@@ -13,20 +13,7 @@ import ./core/records { is_stale, settle, stands }
 import ./core/remainder
 import ./core/reports { Changes, Tail }
 import ./core/rules
-import ./core/timeline
-import ./core/standing
-
-pub type Obstacle = standing.Obstacle
-
-pub type Compared = conditions.Compared
-
-pub type Standing = standing.Standing
-
-pub type Choice = timeline.Choice
-
-pub type Entry = timeline.Entry
-
-pub type Timeline = timeline.Timeline
+import ./core/timeline { Entry, Timeline }
 
 pub type Event = events.Event
 pub type Revision = events.Revision
@@ -232,7 +219,7 @@ pub fn History.explain(self, id: Str) -> Explanation? {
   claim (result is not none) == @has_id(id)
   claim every position, entry in @timeline.entries {
     if entry.event.id == id {
-      result is some(found) and found.explains(@timeline, position)
+      result is some(found) and explanations.explains(found, @timeline, position)
     }
   }
 

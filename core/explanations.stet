@@ -45,7 +45,7 @@ const near_miss_limit = 100
 
 pub fn explain(line: Timeline, position: Size) -> Explanation {
   require position < line.entries.size
-  claim result.explains(line, position)
+  claim explains(result, line, position)
 
   placement = grouping.placement(line, position)
   heads = line.heads_before(position)

@@ -2,14 +2,16 @@
 // which is what a Choice holds too.
 part of explanations
 
-pub spec fn Explanation.explains(self, line: Timeline, position: Int) -> Bool {
+// This isn't a method, since a pub method of Explanation would show Timeline to the package's
+// callers.
+pub spec fn explains(explanation: Explanation, line: Timeline, position: Int) -> Bool {
   opaque
 
   entry = line.entries.get(position) else return false
-  @placement == grouping.placement_at(line, position)
-    and @open_until == entry.standing.open_until
-    and (any trials: List<Choice> { is_account(line, position, @checks, trials) })
-    and @omits_episodes == any earlier in line.entries[..position] {
+  explanation.placement == grouping.placement_at(line, position)
+    and explanation.open_until == entry.standing.open_until
+    and (any trials: List<Choice> { is_account(line, position, explanation.checks, trials) })
+    and explanation.omits_episodes == any earlier in line.entries[..position] {
       not is_in_play(line, position, earlier.standing.first)
     }
 }
@@ -84,7 +86,7 @@ pub spec fn is_alike(line: Timeline, position: Int, index: Int, head: Int) -> Bo
 }
 
 // The check names this rule and episode, and its verdict on them is true.
-pub spec fn Check.is_true_of(self, line: Timeline, position: Int, trial: Choice) -> Bool {
+internal spec fn Check.is_true_of(self, line: Timeline, position: Int, trial: Choice) -> Bool {
   opaque
 
   entry = line.entries.get(position) else return false
@@ -175,7 +177,7 @@ pub proof fn near_miss_is_named(
   index: Size,
   head: Size,
 ) {
-  require explanation.explains(line, position), is_near_miss(line, position, index, head)
+  require explains(explanation, line, position), is_near_miss(line, position, index, head)
   require line.rules.list.value.get(index) is some(rule)
     and rule.suits(line.entries[position].event)
     and rule.needs_episode()

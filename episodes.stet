@@ -9,7 +9,7 @@ import ./core/erasing
 import ./core/events
 import ./core/explanations
 import ./core/grouping
-import ./core/records { is_stale, settle, stands }
+import ./core/records { Precedence, is_stale, precedence, settle, stands }
 import ./core/remainder
 import ./core/reports { Changes, Tail }
 import ./core/rules
@@ -146,7 +146,12 @@ pub fn History.add(edit self, take event: Event) -> Report? fails Conflict {
       and Changes.of(report).are_between(old @timeline, @timeline)
   }
 
-  if @is_stale_or_repeat(event) { return none }
+  match @precedence_of(event) {
+    some(:stale_or_repeat) => return none
+    some(:clashing | :newer) => fail Conflict { id: event.id }
+    none => {}
+  }
+
   position = @timeline.position_for(event)
   before = Tail(@timeline, position)
 
@@ -311,18 +316,21 @@ pub fn History.open_at(self, at: Moment) -> List<Text> {
   ids
 }
 
-fn History.is_stale_or_repeat(self, event: Event) -> Bool fails Conflict {
-  claim fails == (@record_named(event.id) is some(record) and record.is_challenged_by(event))
-  claim if succeeds { result == (@record_named(event.id) is not none) }
-
-  if @event(event.id) is some(known) {
-    if event.revision < known.revision or event == known { return true }
+// How an event compares with its id's record, or none if that has never had one. It doesn't call
+// `record`, which would copy the event that stands.
+fn History.precedence_of(self, event: Event) -> Precedence? {
+  claim if @record_named(event.id) is some(record) {
+    result is some(found) and (found is :stale_or_repeat) != record.is_challenged_by(event)
   } else {
-    some(:withdrawn(revision)) = @stamps.get(event.id) else return false
-    if event.revision < revision { return true }
+    result is none
   }
 
-  fail Conflict { id: event.id }
+  if @event(event.id) is some(known) {
+    return precedence(event.revision, known.revision, is_same: () => event == known)
+  }
+
+  some(:withdrawn(revision)) = @stamps.get(event.id) else return none
+  precedence(event.revision, revision, is_same: () => false)
 }
 
 fn History.position_of(self, id: Str) -> Size? {
@@ -331,7 +339,7 @@ fn History.position_of(self, id: Str) -> Size? {
   claim every i in 0..@size() { (@timeline.entries[i].event.id == id) == (result == i) }
 
   some(:placed(at, sequence)) = @stamps.get(id) else return none
-  @timeline.position_for(Event { id, at, sequence, kind: "" })
+  @timeline.position_at(at, sequence, id)
 }
 
 // The claims above are written in these terms.

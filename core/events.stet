@@ -34,7 +34,12 @@ pub fn Event.says_the_same_as(self, other: Event) -> Bool {
 pub fn Event.is_before(self, other: Event) -> Bool {
   claim result == ((@at, @sequence, @id) < (other.at, other.sequence, other.id))
 
-  if @at != other.at { return @at < other.at }
-  if @sequence != other.sequence { return @sequence < other.sequence }
-  @id < other.id
+  @is_before_place(other.at, other.sequence, other.id)
+}
+
+// The same, given just the three things that fix the other event's place in the order.
+internal fn Event.is_before_place(self, at: Moment, sequence: Int, id: Str) -> Bool {
+  if @at != at { return @at < at }
+  if @sequence != sequence { return @sequence < sequence }
+  @id < id
 }

@@ -31,6 +31,19 @@ Conflict is Shown {
   fn text(self) -> Text { "two different events have the id {quoted(@id)}" }
 }
 
+// How a record compares with the one that stands for its id.
+pub type Precedence = stale_or_repeat | clashing | newer
+
+// `is_same` says whether the two records are equal. It's only asked if their revisions are.
+pub fn precedence(
+  revision: Revision,
+  standing: Revision,
+  is_same: pure fn() -> Bool,
+) -> Precedence {
+  if revision > standing { return :newer }
+  if revision < standing or is_same() { :stale_or_repeat } else { :clashing }
+}
+
 // The records of a batch that come to stand, by id, given those that stood before it. Stale records
 // and repeats are left out.
 pub fn settle(known: Map<Text, Record>, take batch: List<Record>) -> Map<Text, Record>
@@ -77,12 +90,19 @@ pub fn settle(known: Map<Text, Record>, take batch: List<Record>) -> Map<Text, R
     }
 
     id: Text = record.id()
-    if (newer.get(id) else known.get(id)) is some(best) and record.revision() <= best.revision() {
-      if record.revision() == best.revision() and record != best { disputed.add(id) }
-    } else {
-      // Any clash so far was between records that are now stale.
-      disputed.swap_remove(id)
-      newer.put(id, record)
+    outcome: Precedence = match newer.get(id) else known.get(id) {
+      some(best) => precedence(record.revision(), best.revision(), () => record == best)
+      none => :newer
+    }
+
+    match outcome {
+      :stale_or_repeat => {}
+      :clashing => { disputed.add(id) }
+      :newer => {
+        // Any clash so far was between records that are now stale.
+        disputed.swap_remove(id)
+        newer.put(id, record)
+      }
     }
   }
 

@@ -73,7 +73,17 @@ pub fn Timeline.position_for(self, event: Event) -> Size {
   claim result <= @entries.size
   claim every i in 0..@entries.size { @entries[i].event.is_before(event) == (i < result) }
 
-  @entries.partition_point(entry => entry.event.is_before(event))
+  @position_at(event.at, event.sequence, event.id)
+}
+
+// The number of entries that come before an event with this time, sequence and id.
+pub fn Timeline.position_at(self, at: Moment, sequence: Int, id: Str) -> Size {
+  claim result <= @entries.size
+  claim every i, entry in @entries {
+    entry.event.is_before_place(at, sequence, id) == (i < result)
+  }
+
+  @entries.partition_point(entry => entry.event.is_before_place(at, sequence, id))
 }
 
 // Places an event wherever it falls, by taking back those after it and placing them again.

@@ -20,6 +20,12 @@ pub type Condition =
 // The events that a condition looks at.
 pub data Compared { new: read Event, first: read Event, latest: read Event }
 
+// For a condition that doesn't need an episode. That reads only `new`, so the event can stand in
+// for the other two.
+pub fn Compared.alone(event: Event) -> Compared {
+  Compared { new: event, first: event, latest: event }
+}
+
 pub fn Compared.value(self, field: Field) -> Str? {
   from self
 
@@ -40,33 +46,23 @@ pub fn Compared.time_since(self, anchor: Anchor) -> Duration {
   }
 }
 
-// A condition that's ready to be tried. It's tried on every episode in play, so its list is kept as
-// a set too, and a long one costs no more than a short one.
-pub type Matcher { pub readonly condition: Condition, listed: Set<Text> }
-  claim if @condition is :one_of(_, values) | :none_of(_, values) {
-    (every value in values { @listed.has(value) }) and every value in @listed { values.has(value) }
-  }
+// The values in the condition's list, if it has one. A condition is tried on every episode in play,
+// and with this set a long list costs no more than a short one.
+internal fn Condition.value_set(self) -> Set<Text> {
+  claim @has_values(result)
 
-pub Matcher is Equal
-
-pub fn Matcher.new(take condition: Condition) -> Matcher {
-  claim identical(result.condition, old condition)
-
-  listed = if condition is :one_of(_, values) | :none_of(_, values) {
-    Set.of(values)
-  } else {
-    Set<Text>()
-  }
-
-  Matcher { condition, listed }
+  if self is :one_of(_, values) | :none_of(_, values) { Set.of(values) } else { Set() }
 }
 
-pub fn Matcher.matches(self, compared: Compared) -> Bool {
-  claim result == @condition.holds_of(compared.new, compared.first, compared.latest)
+// `listed` is the condition's `value_set`.
+internal fn Condition.is_met(self, compared: Compared, listed: Set<Text>) -> Bool {
+  claim if @has_values(listed) {
+    result == @holds_of(compared.new, compared.first, compared.latest)
+  }
 
-  match @condition {
-    :one_of(field, _) => compared.value(field) is some(value) and @listed.has(value)
-    :none_of(field, _) => compared.value(field) is some(value) and not @listed.has(value)
+  match self {
+    :one_of(field, _) => compared.value(field) is some(value) and listed.has(value)
+    :none_of(field, _) => compared.value(field) is some(value) and not listed.has(value)
     :same(a, b) =>
       compared.value(a) is some(left) and compared.value(b) is some(right) and left == right
     :different(a, b) =>
@@ -138,4 +134,12 @@ pub spec fn Condition.names_episode(self) -> Bool {
   if self is :one_of(field, _) | :none_of(field, _) { return not field.is_of_new() }
   if self is :same(a, b) | :different(a, b) { return not (a.is_of_new() and b.is_of_new()) }
   true
+}
+
+internal spec fn Condition.has_values(self, listed: Set<Text>) -> Bool {
+  if self is :one_of(_, values) | :none_of(_, values) {
+    (every value in values { listed.has(value) }) and every value in listed { values.has(value) }
+  } else {
+    true
+  }
 }

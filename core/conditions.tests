@@ -2,7 +2,7 @@ fn holds(condition: Condition) -> Bool {
   first = Event.new("a", Moment.epoch(), "bus", [("from", "Dock"), ("to", "Mill")])
   latest = Event.new("b", Moment.epoch() + 20m, "rail", [("from", "Mill"), ("to", "Park")])
   new = Event.new("c", Moment.epoch() + 50m, "bus", [("from", "Park"), ("to", "Dock")])
-  Matcher.new(condition).matches(Compared { new, first, latest })
+  condition.is_met(Compared { new, first, latest }, condition.value_set())
 }
 
 test "each field reads its own event" {
@@ -32,7 +32,7 @@ test "a time limit includes its last instant" {
 
 test "a condition that needs no episode ignores it" (condition: Condition, new: Event, old: Event) {
   if condition.needs_episode() { return }
-  alone = Compared { new, first: new, latest: new }
-  matcher = Matcher.new(condition)
-  expect matcher.matches(Compared { new, first: old, latest: old }) == matcher.matches(alone)
+  listed = condition.value_set()
+  expect condition.is_met(Compared { new, first: old, latest: old }, listed)
+    == condition.is_met(Compared.alone(new), listed)
 }

@@ -123,7 +123,7 @@ fn try_rule(line: Timeline, position: Size, index: Size, heads: [Size]) -> List<
   rule = line.rules.list.value[index]
 
   if line.rules.unsuited_by(index, event) is some(unsuited) {
-    verdict = unmet(rule.when[unsuited], Compared { new: event, first: event, latest: event })
+    verdict = unmet(rule.when[unsuited], Compared.alone(event))
     return [Check { rule: rule.name, episode: none, verdict }]
   }
 
@@ -184,15 +184,12 @@ fn near_miss(line: Timeline, position: Size, index: Size) -> Size? {
   entry = line.entries[position]
   if entry.choice is some(choice) and choice.rule < index { return none }
 
-  matchers = line.rules.matchers.value[index]
   for head in reverse max(position - near_miss_limit, 0)..position {
     invariant every later in head..position { not is_alike(line, position, index, later) }
 
     if not line.was_head(head, position) { continue }
     compared = timeline.compared(line.entries, head, entry.event)
-    if matchers.all(each => each.condition.is_about_time() or each.matches(compared)) {
-      return head
-    }
+    if line.rules.are_met_but_for_time(index, compared) { return head }
   }
 
   none

@@ -1,5 +1,5 @@
 // The user's table of rules, and the mistakes that it's refused for.
-import ./conditions { Compared, Condition, Matcher }
+import ./conditions { Compared, Condition }
 import ./escaping { quoted }
 import ./events { Event }
 
@@ -40,15 +40,14 @@ pub type Rules {
   pub readonly default_window: Duration,
   // No rule can take an episode that closed longer ago than this.
   pub readonly longest_grace: Duration,
-  // For each rule, its conditions in their order.
-  internal readonly matchers: Frozen<List<List<Matcher>>>,
+  // The value set of each condition, by the position of its rule and then by its own.
+  value_sets: Frozen<List<List<Set<Text>>>>,
 }
   claim 0s <= @default_window and 0s <= @longest_grace
   claim every rule in @list.value { rule.is_bounded_by(@longest_grace) }
-  claim @matchers.size == @list.size and every index, rule in @list.value {
-    @matchers.value[index].size == rule.when.size and every n, condition in rule.when {
-      identical(@matchers.value[index][n].condition, condition)
-    }
+  claim @value_sets.size == @list.size and every index, rule in @list.value {
+    @value_sets.value[index].size == rule.when.size
+      and every n, condition in rule.when { condition.has_values(@value_sets.value[index][n]) }
   }
 
 pub Rules is Equal
@@ -101,8 +100,8 @@ pub fn Rules.new(take list: List<Rule>, default_window: Duration) -> Rules fails
     longest_grace = max(longest_grace, rule.action.closed_within() else 0s)
   }
 
-  matchers = list.map(rule => rule.when.map(condition => Matcher.new(condition)))
-  Rules { list: Frozen.of(list), default_window, longest_grace, matchers: Frozen.of(matchers) }
+  value_sets = Frozen.of(list.map(rule => rule.when.map(condition => condition.value_set())))
+  Rules { list: Frozen.of(list), default_window, longest_grace, value_sets }
 }
 
 // The position of a rule's first condition that isn't met, or none if they all are.
@@ -112,7 +111,7 @@ internal fn Rules.first_unmet(self, index: Size, compared: Compared) -> Size? {
     condition => not condition.holds_of(compared.new, compared.first, compared.latest)
   )
 
-  @matchers.value[index].find_where(matcher => not matcher.matches(compared))
+  @first_unmet_among(index, compared, _ => true)
 }
 
 // The same, out of those conditions that look at no episode.
@@ -123,10 +122,38 @@ internal fn Rules.unsuited_by(self, index: Size, event: Event) -> Size? {
   )
   claim (result is none) == @list.value[index].suits(event)
 
-  alone = Compared { new: event, first: event, latest: event }
-  @matchers.value[index].find_where(
-    matcher => not matcher.condition.needs_episode() and not matcher.matches(alone)
+  @first_unmet_among(index, Compared.alone(event), condition => not condition.needs_episode())
+}
+
+// Whether all of a rule's conditions on kinds and attributes are met.
+internal fn Rules.are_met_but_for_time(self, index: Size, compared: Compared) -> Bool {
+  require index < @list.size
+  claim result == every condition in @list.value[index].when {
+    condition is :within(_, _) | :beyond(_, _)
+      or condition.holds_of(compared.new, compared.first, compared.latest)
+  }
+
+  @first_unmet_among(index, compared, condition => not condition.is_about_time()) is none
+}
+
+fn Rules.first_unmet_among(
+  self,
+  index: Size,
+  compared: Compared,
+  is_tried: pure fn(Condition) -> Bool,
+) -> Size? {
+  require index < @list.size
+  claim result == @list.value[index].when.find_where(
+    condition => is_tried(condition)
+      and not condition.holds_of(compared.new, compared.first, compared.latest)
   )
+
+  value_sets = @value_sets.value[index]
+  for n, condition in @list.value[index].when {
+    if is_tried(condition) and not condition.is_met(compared, value_sets[n]) { return n }
+  }
+
+  none
 }
 
 // It has no negative duration, and has count limits only if it joins episodes.

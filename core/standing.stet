@@ -1,6 +1,7 @@
-// What one rule makes of one episode: whether it can take it, and what's left if it does.
+// What one rule makes of one episode: whether it can take it, and what's left if it does. A rule
+// is given as its table and its position there, which its value sets and its uses both go by.
 import ./conditions { Compared }
-import ./rules { Rule, Rules }
+import ./rules { Rules }
 
 // All that the rules need to know of an episode, as it stood after one of its events.
 pub data Standing {
@@ -35,7 +36,7 @@ pub fn Standing.uses_of(self, rule_index: Size) -> Size { @uses.get(rule_index) 
 // Returns the first thing that keeps the rule from taking this episode, or none if it can.
 pub fn Standing.obstacle(self, rules: Rules, rule_index: Size, compared: Compared) -> Obstacle? {
   require rule_index < rules.list.size
-  claim (result is none) == @admits(rules.list.value[rule_index], rule_index, compared)
+  claim (result is none) == @admits(rules, rule_index, compared)
 
   if rules.first_unmet(rule_index, compared) is some(index) { return :unmet(index) }
 
@@ -53,10 +54,14 @@ pub fn Standing.obstacle(self, rules: Rules, rule_index: Size, compared: Compare
 }
 
 // The standing once a rule that continues or reopens the episode has added an event to it.
-pub fn Standing.joined(self, rule: Rule, rule_index: Size, at: Moment) -> Standing {
+pub fn Standing.joined(self, rules: Rules, rule_index: Size, at: Moment) -> Standing {
+  require rule_index < rules.list.size
+
+  spec given = rules.list.value[rule_index]
+
   claim result.first == @first and result.size == @size + 1
-  claim result.was_closed == (rule.action is :continues(:closes))
-  claim match rule.action {
+  claim result.was_closed == (given.action is :continues(:closes))
+  claim match given.action {
     :continues(:keeps) => result.open_until == @open_until
     :continues(:closes) => result.open_until == at
     :continues(:extends(length)) | :reopens(_, length) =>
@@ -65,10 +70,11 @@ pub fn Standing.joined(self, rule: Rule, rule_index: Size, at: Moment) -> Standi
   }
 
   claim every other: Size {
-    is_counted = other == rule_index and rule.max_uses is not none
+    is_counted = other == rule_index and given.max_uses is not none
     result.uses_of(other) == @uses_of(other) + Int(is_counted)
   }
 
+  rule = rules.list.value[rule_index]
   var next = Standing { ..self, size: @size + 1, was_closed: rule.action is :continues(:closes) }
   if rule.max_uses is not none { next.uses[rule_index] = @uses_of(rule_index) + 1 }
 
@@ -82,7 +88,8 @@ pub fn Standing.joined(self, rule: Rule, rule_index: Size, at: Moment) -> Standi
 }
 
 // Whether the rule's conditions, window and limits all let it take this episode.
-pub spec fn Standing.admits(self, rule: Rule, rule_index: Size, compared: Compared) -> Bool {
+pub spec fn Standing.admits(self, rules: Rules, rule_index: Size, compared: Compared) -> Bool {
+  rule = rules.list.value.get(rule_index) else return false
   overdue = compared.new.at - @open_until
   is_open = not @was_closed and overdue <= 0s
   is_in_time = match rule.action {

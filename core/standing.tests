@@ -1,5 +1,5 @@
 import ./events { Event }
-import ./rules { Action }
+import ./rules { Action, Rule }
 
 const ten_am = Moment.from_seconds(36_000)
 
@@ -11,6 +11,12 @@ fn Standing.obstacle_at(self, at: Moment, rule: Rule) -> Obstacle? {
   earlier = Event.new("a", Moment.epoch(), "bus")
   new = Event.new("b", at, "rail")
   @obstacle(Rules.new([rule], 0s), 0, Compared { new, first: earlier, latest: earlier })
+}
+
+// The rule is at this position in its table, after others that play no part.
+fn Standing.joined_by(self, rule: Rule, position: Size, at: Moment) -> Standing {
+  others = List.filled_by(position, n => Rule { name: "other {n}", action: :starts(0s) })
+  @joined(Rules.new(others + [rule], 0s), position, at)
 }
 
 test "an episode can be continued through the last instant of its window" {
@@ -45,22 +51,23 @@ test "count limits include the event that would join" {
   expect open_until_ten().obstacle_at(ten_am, Rule { ..rule, max_events: 2 }) == :full(2)
 
   once = Rule { ..rule, max_uses: 1 }
-  expect open_until_ten().joined(once, 0, ten_am).obstacle_at(ten_am, once) == :used_up(1)
-  expect open_until_ten().joined(once, 1, ten_am).obstacle_at(ten_am, once) is none
+  expect open_until_ten().joined_by(once, 0, ten_am).obstacle_at(ten_am, once) == :used_up(1)
+  expect open_until_ten().joined_by(once, 1, ten_am).obstacle_at(ten_am, once) is none
 }
 
 test "joining keeps or extends the window, and extending never shortens it" {
   at = ten_am - 30m
-  expect open_until_ten().joined(rule_that(:continues(:keeps)), 0, at).open_until == ten_am
-  expect open_until_ten().joined(rule_that(:continues(:extends(1h))), 0, at).open_until == at + 1h
-  expect open_until_ten().joined(rule_that(:continues(:extends(1m))), 0, at).open_until == ten_am
+  expect open_until_ten().joined_by(rule_that(:continues(:keeps)), 0, at).open_until == ten_am
+  expect open_until_ten().joined_by(rule_that(:continues(:extends(1h))), 0, at).open_until
+    == at + 1h
+  expect open_until_ten().joined_by(rule_that(:continues(:extends(1m))), 0, at).open_until == ten_am
 }
 
 test "an event closes an episode at once, and reopening gives it a new window" {
   at = ten_am - 30m
-  closed = open_until_ten().joined(rule_that(:continues(:closes)), 0, at)
+  closed = open_until_ten().joined_by(rule_that(:continues(:closes)), 0, at)
   expect closed.open_until == at and not closed.is_open_at(at)
 
-  reopened = closed.joined(rule_that(:reopens(1h, 5m)), 1, at)
+  reopened = closed.joined_by(rule_that(:reopens(1h, 5m)), 1, at)
   expect reopened.is_open_at(at + 5m) and not reopened.is_open_at(at + 6m) and reopened.size == 4
 }

@@ -25,7 +25,7 @@ pub spec fn fits(rules: Rules, past: [Entry], index: Int, head: Size?, event: Ev
 
   rule.needs_episode()
     and is_head(past, position)
-    and latest.standing.admits(rule, index, Compared {
+    and latest.standing.admits(rules, index, Compared {
       new: event,
       first: first.event,
       latest: latest.event,

@@ -317,7 +317,7 @@ fn entry_for(rules: Rules, entries: [Entry], choice: Choice?, take event: Event)
     :starts(length) | :replaces(_, length) => Standing.begun(entries.size, event.at + length)
     :continues(_) | :reopens(_, _) => {
       head = chosen.head else panic("a rule that joins needs an episode")
-      entries[head].standing.joined(rule, chosen.rule, event.at)
+      entries[head].standing.joined(rules, chosen.rule, event.at)
     }
   }
 

@@ -114,97 +114,16 @@ spec fn are_checkpoints(rules: Rules, entries: [Entry], checkpoints: [Checkpoint
     and entries.size < checkpoints[checkpoints.size - 1].next_position()
 }
 
-// An event joins or replaces the very episode that was chosen for it, and otherwise touches none.
-pub proof fn placed_as_chosen(line: Timeline, position: Size) {
-  require position < line.entries.size
-
-  spec entry = line.entries[position]
-
-  claim if entry.choice is some(choice) {
-    line.rules.list.value.get(choice.rule) is some(rule)
-      and if rule.action is :starts(_) {
-        entry.supersedes is none and entry.standing.first == position
-      } else {
-        choice.head is some(head)
-          and head < position
-          and entry.supersedes == head
-          and entry.standing.first
-            == if rule.action.joins() { line.entries[head].standing.first } else { position }
-      }
-  } else {
-    entry.supersedes is none and entry.standing.first == position
-  }
+spec fn are_together(entries: [Entry], a: Int, b: Int) -> Bool {
+  entries.get(a)?.standing.first == entries.get(b)?.standing.first
 }
 
-// Each event leaves its episode with the window that its rule gives, or else with the default one.
-// This is the README's table of actions.
-pub proof fn windows_follow_rules(line: Timeline, position: Size) {
-  require position < line.entries.size
-
-  spec entry = line.entries[position]
-  spec at = entry.event.at
-  spec until = entry.standing.open_until
-
-  claim if entry.choice is some(choice) {
-    line.rules.list.value.get(choice.rule) is some(rule)
-      and entry.standing.was_closed == (rule.action is :continues(:closes))
-      and match rule.action {
-        :starts(length) | :reopens(_, length) | :replaces(_, length) => until == at + length
-        :continues(:closes) => until == at
-        :continues(:keeps) =>
-          choice.head is some(head) and until == line.entries[head].standing.open_until
-        :continues(:extends(length)) => choice.head is some(head)
-          and until == max(line.entries[head].standing.open_until, at + length)
-      }
-  } else {
-    until == at + line.rules.default_window and not entry.standing.was_closed
-  }
+spec fn members(entries: [Entry], first: Int) -> Int {
+  entries.count(entry => entry.standing.first == first)
 }
 
-// Only one timeline has a given set of events.
-pub proof fn events_decide_all(a: Timeline, b: Timeline) {
-  require identical(a.rules, b.rules)
-  require every x in a.entries {
-    any y in b.entries { identical(x.event, y.event) }
-  }
-
-  require every y in b.entries {
-    any x in a.entries { identical(x.event, y.event) }
-  }
-
-  claim identical(a, b)
-
-  spec a_events = a.entries.map(entry => entry.event)
-  spec b_events = b.entries.map(entry => entry.event)
-  same_members_sorted(a_events, b_events, (x, y) => x.is_before(y))
-  entries_agree(a.rules, a.entries, b.entries, a.entries.size)
-  prove identical(a.entries, b.entries)
-  same_members_sorted(a.heads, b.heads, (x, y) => x < y)
-  prove every i in 0..a.entries.size { a.successors[i] == b.successors[i] }
-  spec shared = min(a.checkpoints.size, b.checkpoints.size)
-  checkpoints_agree(a, b, shared)
-}
-
-proof fn checkpoints_agree(a: Timeline, b: Timeline, count: Int) {
-  require identical(a.rules, b.rules), identical(a.entries, b.entries)
-  require 0 <= count <= min(a.checkpoints.size, b.checkpoints.size)
-  claim identical(a.checkpoints[..count], b.checkpoints[..count])
-  decreases count
-
-  if count > 0 {
-    checkpoints_agree(a, b, count - 1)
-    spec (x, y) = (a.checkpoints[count - 1], b.checkpoints[count - 1])
-    prove x.position == y.position
-    same_members_sorted(x.heads, y.heads, (p, q) => p < q)
-  }
-}
-
-proof fn entries_agree(rules: Rules, a: [Entry], b: [Entry], count: Int) {
-  require are_placed(rules, a), are_placed(rules, b), 0 <= count <= a.size, a.size == b.size
-  require every i in 0..a.size { identical(a[i].event, b[i].event) }
-  claim identical(a[..count], b[..count])
-  decreases count
-
-  // After the same past, neither choice can outrank the other, so the next entries agree too.
-  if count > 0 { entries_agree(rules, a, b, count - 1) }
+spec fn added_by(entries: [Entry], first: Int, rule: Int) -> Int {
+  entries.count(
+    entry => entry.standing.first == first and entry.choice is some(choice) and choice.rule == rule
+  )
 }

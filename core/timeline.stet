@@ -2,7 +2,7 @@
 //
 // An entry depends only on those before it, and never changes once it's made. An episode is known
 // by its *head*, which is the position of its latest entry, so a higher head is a more recent one.
-part harms, terms
+part harms, independence, lemmas, terms
 
 import ./conditions { Compared }
 import ./events { Event }

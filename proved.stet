@@ -176,8 +176,7 @@ pub fn over_is_erased_or_held_back(given: History, cutoff: Moment, id: Text) -> 
   listed = history.held_back(cutoff)
   erased = history.erase(cutoff)
 
-  spec line = given.timeline
-  spec is_episode = any first, entry in line.entries {
+  spec is_episode = any first, entry in given.timeline.entries {
     entry.event.id == id and entry.standing.first == first
   }
 
@@ -185,7 +184,8 @@ pub fn over_is_erased_or_held_back(given: History, cutoff: Moment, id: Text) -> 
   prove erased.has(id) == (is_episode and not history.has_id(id))
 
   // The episodes that weren't erased are listed just if they're over.
-  prove listed.has(id) == (is_episode and history.has_id(id) and is_over(line, id, cutoff))
+  prove listed.has(id)
+    == (is_episode and history.has_id(id) and is_over(given.timeline, id, cutoff))
   proof_only(
     Int(erased.has(id)) + Int(listed.has(id))
       == Int(given.episode(id) is not none and is_over(given.timeline, id, cutoff))

@@ -14,10 +14,10 @@ pub spec fn has_revised(report: BatchReport, before: Timeline, after: Timeline) 
 }
 
 // They're the placements of just the events that one timeline has and the other lacks.
-pub spec fn are_only_in(placements: [Placement], line: Timeline, other: Timeline) -> Bool {
+pub spec fn are_only_in(placements: [Placement], timeline: Timeline, other: Timeline) -> Bool {
   every placement: Placement {
     placements.has(placement)
-      == (placement == placement_named(line, placement.event)
+      == (placement == placement_named(timeline, placement.event)
         and placement_named(other, placement.event) is none)
   }
 }
@@ -29,8 +29,8 @@ pub spec fn is_corrected(before: Timeline, after: Timeline, id: Text) -> Bool {
       != (now.at, now.sequence, now.kind, now.attributes)
 }
 
-pub spec fn event_named(line: Timeline, id: Str) -> Event? {
-  line.entries[try line.entries.find_where(entry => entry.event.id == id)].event
+pub spec fn event_named(timeline: Timeline, id: Str) -> Event? {
+  timeline.entries[try timeline.entries.find_where(entry => entry.event.id == id)].event
 }
 
 // Like `has_revised`, but of the two tails.

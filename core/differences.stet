@@ -46,15 +46,15 @@ pub spec fn Changes.accounts_for(self, id: Text, was: Episode?, now: Episode?) -
     and @dissolved.count_of(id) == Int(was is not none and now is none)
 }
 
-pub spec fn are_in_time_order(line: Timeline, ids: [Text]) -> Bool {
+pub spec fn are_in_time_order(timeline: Timeline, ids: [Text]) -> Bool {
   every j in 0..ids.size {
-    every i in 0..j { comes_first(line, ids[i], ids[j]) }
+    every i in 0..j { comes_first(timeline, ids[i], ids[j]) }
   }
 }
 
-pub spec fn comes_first(line: Timeline, a: Text, b: Text) -> Bool {
-  any j in 0..line.entries.size {
-    line.entries[j].event.id == b and any i in 0..j { line.entries[i].event.id == a }
+pub spec fn comes_first(timeline: Timeline, a: Text, b: Text) -> Bool {
+  any j in 0..timeline.entries.size {
+    timeline.entries[j].event.id == b and any i in 0..j { timeline.entries[i].event.id == a }
   }
 }
 
@@ -66,9 +66,9 @@ pub spec fn agree_before(before: Timeline, after: Timeline, start: Int) -> Bool 
     and identical(before.entries[..start], after.entries[..start])
 }
 
-pub spec fn Tail.has_placements_of(self, line: Timeline, start: Int) -> Bool {
-  @placements.size == line.entries.size - start
-    and every n in 0..@placements.size { @placements[n] == placement_at(line, start + n) }
+pub spec fn Tail.has_placements_of(self, timeline: Timeline, start: Int) -> Bool {
+  @placements.size == timeline.entries.size - start
+    and every n in 0..@placements.size { @placements[n] == placement_at(timeline, start + n) }
 }
 
 pub spec fn Tail.has_event(self, id: Text) -> Bool {
@@ -107,14 +107,14 @@ pub spec fn Tail.has_one_more_than(self, other: Tail) -> Bool {
 }
 
 // What the entries from `start` on have of the episode with this id, if they touch it.
-pub spec fn part_named(line: Timeline, start: Int, id: Str) -> Episode? {
-  first = try line.entries.find_where(entry => entry.event.id == id)
-  if not is_touched(line, first, start, line.entries.size) { return none }
-  episode_within(line, first, start, line.entries.size)
+pub spec fn part_named(timeline: Timeline, start: Int, id: Str) -> Episode? {
+  first = try timeline.entries.find_where(entry => entry.event.id == id)
+  if not is_touched(timeline, first, start, timeline.entries.size) { return none }
+  episode_within(timeline, first, start, timeline.entries.size)
 }
 
-pub spec fn Tail.has_episodes_of(self, line: Timeline, start: Int) -> Bool {
-  every id: Text { @episodes.get(id) == part_named(line, start, id) }
+pub spec fn Tail.has_episodes_of(self, timeline: Timeline, start: Int) -> Bool {
+  every id: Text { @episodes.get(id) == part_named(timeline, start, id) }
 }
 
 // Like `are_between`, but of the two tails.
@@ -178,22 +178,25 @@ proof fn is_in_own_order(tail: Tail) {
   }
 }
 
-proof fn tail_follows_timeline(line: Timeline, start: Size, tail: Tail) {
-  require start <= line.entries.size, line.has_distinct_ids(), tail.has_placements_of(line, start)
+proof fn tail_follows_timeline(timeline: Timeline, start: Size, tail: Tail) {
+  require start <= timeline.entries.size,
+    timeline.has_distinct_ids(),
+    tail.has_placements_of(timeline, start)
   claim tail.has_distinct_events()
   claim every id: Text {
     tail.has_event(id)
-      == (line.entries.find_where(entry => entry.event.id == id) is some(i) and i >= start)
+      == (timeline.entries.find_where(entry => entry.event.id == id) is some(i) and i >= start)
   }
 
   claim every placement: Placement {
     tail.placements.has(placement)
-      == (tail.has_event(placement.event) and placement == placement_named(line, placement.event))
+      == (tail.has_event(placement.event)
+        and placement == placement_named(timeline, placement.event))
   }
 
   claim every n in 0..tail.placements.size {
     every m in 0..n {
-      comes_first(line, tail.placements[m].event, tail.placements[n].event)
+      comes_first(timeline, tail.placements[m].event, tail.placements[n].event)
     }
   }
 }

@@ -17,24 +17,24 @@ pub spec fn needs_sponsor(entry: Entry) -> Bool {
 }
 
 // Whether the rule that placed the entry at this position fitted the episode with this head.
-pub spec fn is_sponsor(line: Timeline, head: Size, position: Int) -> Bool {
-  entry = line.entries.get(position) else return false
+pub spec fn is_sponsor(timeline: Timeline, head: Size, position: Int) -> Bool {
+  entry = timeline.entries.get(position) else return false
   choice = entry.choice else return false
   needs_sponsor(entry)
-    and fits(line.rules, line.entries[..position], choice.rule, head, entry.event)
+    and fits(timeline.rules, timeline.entries[..position], choice.rule, head, entry.event)
 }
 
 // An entry stays just if the one that it joined or replaced does.
-pub spec fn keeps_lineages(line: Timeline, stays: [Bool]) -> Bool {
-  stays.size == line.entries.size and every position, entry in line.entries {
+pub spec fn keeps_lineages(timeline: Timeline, stays: [Bool]) -> Bool {
+  stays.size == timeline.entries.size and every position, entry in timeline.entries {
     if entry.supersedes is some(head) { stays[head] == stays[position] } else { true }
   }
 }
 
-pub spec fn keeps_sponsors(line: Timeline, stays: [Bool]) -> Bool {
-  stays.size == line.entries.size and every position, entry in line.entries {
+pub spec fn keeps_sponsors(timeline: Timeline, stays: [Bool]) -> Bool {
+  stays.size == timeline.entries.size and every position, entry in timeline.entries {
     if stays[position] and needs_sponsor(entry) {
-      any head in 0..position { stays[head] and is_sponsor(line, head, position) }
+      any head in 0..position { stays[head] and is_sponsor(timeline, head, position) }
     } else {
       true
     }
@@ -198,12 +198,14 @@ proof fn placements_agree(before: Timeline, after: Timeline, stays: [Bool], was:
 }
 
 // An entry stays just if the first of its episode does.
-pub proof fn episodes_stay_whole(line: Timeline, stays: [Bool], position: Size) {
-  require keeps_lineages(line, stays), position < line.entries.size
-  claim stays[line.entries[position].standing.first] == stays[position]
+pub proof fn episodes_stay_whole(timeline: Timeline, stays: [Bool], position: Size) {
+  require keeps_lineages(timeline, stays), position < timeline.entries.size
+  claim stays[timeline.entries[position].standing.first] == stays[position]
   decreases position
 
-  if line.entries[position].supersedes is some(head) { episodes_stay_whole(line, stays, head) }
+  if timeline.entries[position].supersedes is some(head) {
+    episodes_stay_whole(timeline, stays, head)
+  }
 }
 
 // The first `count` entries that stay are those before `end`, and say the same of an episode.

@@ -52,8 +52,9 @@ pub fn History.erase(edit self, cutoff: Moment) -> List<Text> {
   }
 
   claim every position in 0..before.size() {
-    kept = before.timeline.entries.map(entry => @has_id(entry.event.id))
-    not kept[position] or erasing.has_reason_to_stay(before.timeline, kept, position, cutoff)
+    survives = before.timeline.entries.map(entry => @has_id(entry.event.id))
+    not survives[position]
+      or erasing.has_reason_to_stay(before.timeline, survives, position, cutoff)
   }
 
   stays = erasing.survivors(@timeline, cutoff)
@@ -94,20 +95,20 @@ pub fn History.erase(edit self, cutoff: Moment) -> List<Text> {
 // The ids of the episodes that are over by the cutoff but that `erase` keeps, in the order that
 // they began. It's the same list before erasing at that cutoff and after.
 pub fn History.held_back(self, cutoff: Moment) -> List<Text> {
-  spec kept = erasing.survivors(@timeline, cutoff)
+  spec survives = erasing.survivors(@timeline, cutoff)
 
   claim never panics
   claim result
     == grouping.beginnings(@timeline, @size())
       .filter(first => {
-        kept[first] and erasing.is_over(@timeline, @timeline.entries[first].event.id, cutoff)
+        survives[first] and erasing.is_over(@timeline, @timeline.entries[first].event.id, cutoff)
       })
       .map(first => @timeline.entries[first].event.id)
 
   claim every id: Text {
     result.has(id)
       == (erasing.is_over(@timeline, id, cutoff) and any position, entry in @timeline.entries {
-        entry.event.id == id and entry.standing.first == position and kept[position]
+        entry.event.id == id and entry.standing.first == position and survives[position]
       })
   }
 

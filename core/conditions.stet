@@ -54,15 +54,12 @@ internal fn Condition.value_set(self) -> Set<Text> {
   if self is :one_of(_, values) | :none_of(_, values) { Set.of(values) } else { Set() }
 }
 
-// `listed` is the condition's `value_set`.
-internal fn Condition.is_met(self, compared: Compared, listed: Set<Text>) -> Bool {
-  claim if @has_values(listed) {
-    result == @holds_of(compared.new, compared.first, compared.latest)
-  }
-
+// `is_listed` looks a value up in the condition's `value_set`. It's a closure for speed, so that a
+// condition with no list doesn't pay to find its set.
+internal fn Condition.is_met(self, compared: Compared, is_listed: pure fn(Str) -> Bool) -> Bool {
   match self {
-    :one_of(field, _) => compared.value(field) is some(value) and listed.has(value)
-    :none_of(field, _) => compared.value(field) is some(value) and not listed.has(value)
+    :one_of(field, _) => compared.value(field) is some(value) and is_listed(value)
+    :none_of(field, _) => compared.value(field) is some(value) and not is_listed(value)
     :same(a, b) =>
       compared.value(a) is some(left) and compared.value(b) is some(right) and left == right
     :different(a, b) =>

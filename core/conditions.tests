@@ -1,8 +1,12 @@
+fn Condition.meets(self, compared: Compared) -> Bool {
+  @is_met(compared, value => @value_set().has(value))
+}
+
 fn holds(condition: Condition) -> Bool {
   first = Event.new("a", Moment.epoch(), "bus", [("from", "Dock"), ("to", "Mill")])
   latest = Event.new("b", Moment.epoch() + 20m, "rail", [("from", "Mill"), ("to", "Park")])
   new = Event.new("c", Moment.epoch() + 50m, "bus", [("from", "Park"), ("to", "Dock")])
-  condition.is_met(Compared { new, first, latest }, condition.value_set())
+  condition.meets(Compared { new, first, latest })
 }
 
 test "each field reads its own event" {
@@ -32,7 +36,6 @@ test "a time limit includes its last instant" {
 
 test "a condition that needs no episode ignores it" (condition: Condition, new: Event, old: Event) {
   if condition.needs_episode() { return }
-  listed = condition.value_set()
-  expect condition.is_met(Compared { new, first: old, latest: old }, listed)
-    == condition.is_met(Compared.alone(new), listed)
+  expect condition.meets(Compared { new, first: old, latest: old })
+    == condition.meets(Compared.alone(new))
 }

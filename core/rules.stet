@@ -148,9 +148,9 @@ fn Rules.first_unmet_among(
       and not condition.holds_of(compared.new, compared.first, compared.latest)
   )
 
-  value_sets = @value_sets.value[index]
   for n, condition in @list.value[index].when {
-    if is_tried(condition) and not condition.is_met(compared, value_sets[n]) { return n }
+    if not is_tried(condition) { continue }
+    if not condition.is_met(compared, value => @value_sets.value[index][n].has(value)) { return n }
   }
 
   none

@@ -79,6 +79,7 @@ fn origins_in(timeline: Timeline) -> List<Size> {
   }
 
   var origins = List<Size>()
+  origins.reserve(timeline.entries.size)
   for position, entry in timeline.entries {
     invariant origins.size == position
     invariant every done, origin in origins { origin == origin_of(timeline, done) }
@@ -102,7 +103,7 @@ fn pinned_lineages(timeline: Timeline, origins: [Size], cutoff: Moment) -> List<
   }
 
   var pinned = List.filled(origins.size, false)
-  for position, origin in origins {
+  for position in 0..timeline.entries.size {
     invariant pinned.size == origins.size
     invariant every done in 0..position {
       pinned[origins[done]] or not is_pinned(timeline, done, cutoff)
@@ -113,7 +114,7 @@ fn pinned_lineages(timeline: Timeline, origins: [Size], cutoff: Moment) -> List<
     }
 
     proof pinned_is_not_erasable(timeline, position, cutoff)
-    if is_pinned(timeline, position, cutoff) { pinned[origin] = true }
+    if is_pinned(timeline, position, cutoff) { pinned[origins[position]] = true }
   }
 
   pinned
@@ -140,8 +141,8 @@ fn with_sponsors(timeline: Timeline, origins: [Size], take kept: List<Bool>) -> 
 
   // An entry that stays needs one of its sponsors. It waits at the oldest of their lineages, which
   // is decided last, and so stays only if no other does.
-  var waiting = List.filled(origins.size, List<Size>())
-  for origin in reverse 0..origins.size {
+  var waiting = List.filled(kept.size, List<Size>())
+  for origin in reverse 0..kept.size {
     invariant kept.size == origins.size and waiting.size == origins.size
     invariant every first in 0..kept.size { kept[first] or not given[first] }
     invariant every first in 0..kept.size { not kept[first] or origins[first] == first }

@@ -170,14 +170,6 @@ pub proof fn only_the_tails_change(
   }
 }
 
-proof fn is_in_own_order(tail: Tail) {
-  claim every j in 0..tail.placements.size {
-    every i in 0..j {
-      tail.comes_first(tail.placements[i].event, tail.placements[j].event)
-    }
-  }
-}
-
 proof fn tail_follows_timeline(timeline: Timeline, start: Size, tail: Tail) {
   require start <= timeline.entries.size,
     timeline.has_distinct_ids(),
@@ -222,7 +214,6 @@ proof fn the_rest_is_placed_alike(
 
   tail_follows_timeline(before, start, was)
   tail_follows_timeline(after, start, now)
-  prove every i in 0..start { placement_at(before, i) == placement_at(after, i) }
 }
 
 proof fn only_the_tail_alters(

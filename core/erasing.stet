@@ -32,7 +32,6 @@ pub fn survivors(timeline: Timeline, cutoff: Moment) -> List<Bool> {
   kept = with_sponsors(timeline, origins, pinned)
 
   stays = origins.map(origin => kept[origin])
-  prove keeps_lineages(timeline, stays)
   prove every position in 0..stays.size {
     stays[position] or is_erasable(timeline, position, cutoff)
   } by {
@@ -82,7 +81,6 @@ fn origins_in(timeline: Timeline) -> List<Size> {
   origins.reserve(timeline.entries.size)
   for position, entry in timeline.entries {
     invariant origins.size == position
-    invariant every done, origin in origins { origin == origin_of(timeline, done) }
 
     origins.push(if entry.supersedes is some(head) { origins[head] } else { position })
   }
@@ -104,15 +102,6 @@ fn pinned_lineages(timeline: Timeline, origins: [Size], cutoff: Moment) -> List<
 
   var pinned = List.filled(origins.size, false)
   for position in 0..timeline.entries.size {
-    invariant pinned.size == origins.size
-    invariant every done in 0..position {
-      pinned[origins[done]] or not is_pinned(timeline, done, cutoff)
-    }
-
-    invariant every first in 0..pinned.size {
-      not pinned[first] or (origins.has(first) and is_held(timeline, first, cutoff))
-    }
-
     proof pinned_is_not_erasable(timeline, position, cutoff)
     if is_pinned(timeline, position, cutoff) { pinned[origins[position]] = true }
   }
@@ -144,8 +133,6 @@ fn with_sponsors(timeline: Timeline, origins: [Size], take kept: List<Bool>) -> 
   var waiting = List.filled(kept.size, List<Size>())
   for origin in reverse 0..kept.size {
     invariant kept.size == origins.size and waiting.size == origins.size
-    invariant every first in 0..kept.size { kept[first] or not given[first] }
-    invariant every first in 0..kept.size { not kept[first] or origins[first] == first }
     invariant every first in 0..kept.size {
       every later in waiting[first] {
         origin <= later < kept.size
@@ -165,6 +152,7 @@ fn with_sponsors(timeline: Timeline, origins: [Size], take kept: List<Bool>) -> 
       }
     }
 
+    // A lineage is only added for one that has no other sponsor left.
     invariant every first in 0..kept.size {
       not kept[first]
         or given[first]

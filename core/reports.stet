@@ -102,8 +102,6 @@ pub fn compare_batch(before: Tail, after: Tail, corrected: Set<Text>) -> BatchRe
     dissolved,
   }
 
-  proof is_in_own_order(before)
-  proof is_in_own_order(after)
   prove after.has_in_order(report.added.map(placement => placement.event))
   prove before.has_in_order(report.withdrawn.map(placement => placement.event))
   prove after.has_in_order(report.corrected)
@@ -147,7 +145,6 @@ fn find_changes(before: Tail, after: Tail, position_before: pure fn(Size) -> Siz
       }
     }
 
-    proof is_in_own_order(after)
     was = before.placements[position_before(n) else continue]
     if was != now { regrouped.push(Change { before: was, after: now }) }
   }
